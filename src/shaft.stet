@@ -1,0 +1,60 @@
+// The shaft in plan: lengths, walls, and what a sign means on each axis.
+
+pub type Mm = Decimal(1)
+
+// Ten kilometers is more than any shaft needs, and keeps the interpolation exact in an Int.
+pub const max_length: Mm = 10_000_000
+
+// A number on the sheet.
+pub type Length = Mm where -max_length <= it <= max_length
+
+pub type Axis = x | y
+
+// The walls are named as seen from a landing, looking into the shaft.
+pub table Wall | axis: Axis {
+  left         | :x
+  right        | :x
+  front        | :y
+  back         | :y
+}
+
+pub data Point { x: Length, y: Length }
+
+pub fn Point.along(self, axis: Axis) -> Length {
+  match axis {
+    :x => @x
+    :y => @y
+  }
+}
+
+// The wall that each axis's positive direction points at.
+pub data Axes { x: Wall, y: Wall } where x.axis == :x and y.axis == :y
+
+pub fn Axes.is_positive(self, wall: Wall) -> Bool { wall == @x or wall == @y }
+
+// Converts a signed step along the wall's axis to a distance toward that wall, which is negative if
+// the step leads away from it.
+pub fn Axes.toward(self, wall: Wall, step: Mm) -> Mm {
+  if @is_positive(wall) { step } else { -step }
+}
+
+// The wall that you would walk into by following a signed step along an axis.
+pub spec fn wall_ahead(axes: Axes, axis: Axis, step: Mm) -> Wall? {
+  if step == 0 { return none }
+  match axis {
+    :x => if (step > 0) == (axes.x == :right) { Wall.right } else { Wall.left }
+    :y => if (step > 0) == (axes.y == :back) { Wall.back } else { Wall.front }
+  }
+}
+
+// Whether a reading from a plumb line puts the wall on its own side of that line.
+pub fn Axes.is_signed_correctly(self, wall: Wall, offset: Length) -> Bool {
+  claim result == (wall_ahead(self, wall.axis, offset) == wall)
+
+  @toward(wall, offset) > 0
+}
+
+// A reading and its negation are never both accepted, so a slip of the sign is always caught.
+pub proof fn a_slipped_sign_is_caught(axes: Axes, wall: Wall, offset: Length) {
+  claim not (axes.is_signed_correctly(wall, offset) and axes.is_signed_correctly(wall, -offset))
+}
