@@ -1,0 +1,100 @@
+// How far a rail stands from a wall, or how deep it is inside it.
+import ./profile { Basis, Profile, Reading, Span }
+import ./shaft { Axes, Length, Mm, Point, wall_ahead }
+
+pub type Fit = clear_by(Mm) | inside_by(Mm)
+
+// The claims describe the exact gap from rail to wall as a fraction, `exact_gap / denominator`, in
+// tenths of a millimeter. It's negative if the rail is inside the wall.
+pub spec fn denominator(basis: Basis) -> Int {
+  match basis {
+    :measured(_) => 1
+    :estimated(span) => span.above.height.units - span.below.height.units
+  }
+}
+
+pub spec fn exact_gap(
+  axes: Axes,
+  profile: Profile,
+  rail: Point,
+  basis: Basis,
+  height: Length,
+) -> Int {
+  offset = match basis {
+    :measured(reading) => reading.offset.units
+    :estimated(span) => span.below.offset.units * denominator(basis)
+      + (span.above.offset.units - span.below.offset.units)
+        * (height.units - span.below.height.units)
+  }
+
+  rail_to_plumb = match profile.wall {
+    :left | :right => profile.plumb.position.x.units - rail.x.units
+    :front | :back => profile.plumb.position.y.units - rail.y.units
+  }
+
+  rail_to_wall = rail_to_plumb * denominator(basis) + offset
+  if wall_ahead(axes, profile.wall.axis, 1) == profile.wall { rail_to_wall } else { -rail_to_wall }
+}
+
+// A clearance is rounded to the nearest tenth, with a tie going up. A depth is always rounded up,
+// so that no clash is shown as 0.0.
+pub spec fn is_rounded(fit: Fit, gap: Int, divisor: Int) -> Bool {
+  match fit {
+    :clear_by(reach) => gap >= 0 and -divisor < 2 * (reach.units * divisor - gap) <= divisor
+    :inside_by(depth) => gap < 0 and (depth.units - 1) * divisor < -gap <= depth.units * divisor
+  }
+}
+
+// Negative if the rail is inside the wall.
+pub fn gap_at_landing(axes: Axes, profile: Profile, rail: Point, reading: Reading) -> Mm {
+  claim result.units == exact_gap(axes, profile, rail, :measured(reading), reading.height)
+
+  axis = profile.wall.axis
+  wall_position = profile.plumb.position.along(axis) + reading.offset
+  axes.toward(profile.wall, wall_position - rail.along(axis))
+}
+
+// The side of the wall is decided before rounding, which could hide a small clash.
+fn round_gap(gap: Int, divisor: Int) -> Fit {
+  require divisor > 0
+  claim is_rounded(result, gap, divisor)
+
+  if gap < 0 {
+    :inside_by(Mm.units((-gap).ceil_div(divisor)))
+  } else {
+    :clear_by(Mm.units((2 * gap + divisor) / (2 * divisor)))
+  }
+}
+
+pub fn fit_at(axes: Axes, profile: Profile, rail: Point, basis: Basis, height: Length) -> Fit {
+  claim is_rounded(result, exact_gap(axes, profile, rail, basis, height), denominator(basis))
+
+  match basis {
+    :measured(reading) => round_gap(gap_at_landing(axes, profile, rail, reading).units, 1)
+    :estimated(span) => {
+      gap_below = gap_at_landing(axes, profile, rail, span.below).units
+      gap_above = gap_at_landing(axes, profile, rail, span.above).units
+      rise = (height - span.below.height).units
+      remaining = (span.above.height - height).units
+      round_gap(gap_below * remaining + gap_above * rise, span.spacing().units)
+    }
+  }
+}
+
+// An estimated reach is never shorter or longer than both of the measured ones around it.
+pub proof fn an_estimate_never_overshoots(
+  axes: Axes,
+  profile: Profile,
+  rail: Point,
+  span: Span,
+  height: Length,
+) {
+  require span.below.height < height < span.above.height
+
+  spec below = gap_at_landing(axes, profile, rail, span.below)
+  spec above = gap_at_landing(axes, profile, rail, span.above)
+  claim match fit_at(axes, profile, rail, :estimated(span), height) {
+    :clear_by(reach) => reach >= 0 and min(below, above) <= reach <= max(below, above)
+    :inside_by(depth) => depth > 0 and min(below, above) <= -depth
+  }
+}
