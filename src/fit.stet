@@ -98,3 +98,12 @@ pub proof fn an_estimate_never_overshoots(
     :inside_by(depth) => depth > 0 and min(below, above) <= -depth
   }
 }
+
+// A straight line between two readings that clear the rail clears it too.
+pub proof fn clear_between(axes: Axes, profile: Profile, rail: Point, span: Span, height: Length) {
+  require span.below.height < height < span.above.height
+  require exact_gap(axes, profile, rail, :measured(span.below), span.below.height) >= 0
+  require exact_gap(axes, profile, rail, :measured(span.above), span.above.height) >= 0
+
+  claim exact_gap(axes, profile, rail, :estimated(span), height) >= 0
+}

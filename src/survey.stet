@@ -1,6 +1,6 @@
 // What the whole survey says about a rail: a verdict for each bracket, and any clashes.
-import ./fit { denominator, exact_gap, fit_at, is_rounded }
-import ./profile { Basis, Doubt, Limits, Plumb, Profile, is_justified, is_sound }
+import ./fit { clear_between, denominator, exact_gap, fit_at, gap_at_landing, is_rounded }
+import ./profile { Basis, Doubt, Limits, Plumb, Profile, Reading, is_justified, is_sound }
 import ./shaft { Axes, Length, Mm, Point, Wall }
 
 pub data Survey { axes: Axes, limits: Limits, profiles: List<Profile> }
@@ -18,6 +18,9 @@ pub data Rail {
 pub data Clash { wall: Wall, plumb: Text, basis: Basis, depth: Mm }
 
 pub type Verdict = reach(Mm, Basis) | clash(Clash) | measure(Doubt)
+
+pub data Bracket { height: Length, verdict: Verdict }
+pub data Assessment { rail: Rail, brackets: List<Bracket>, landing_clashes: List<Clash> }
 
 // Returns a profile with no readings if that wall was never measured from that plumb line.
 pub fn Survey.profile_of(self, wall: Wall, plumb: Plumb) -> Profile {
@@ -78,4 +81,72 @@ fn Survey.verdict(self, own_wall: Profile, position: Point, height: Length) -> V
   }
 
   verdict
+}
+
+// Whether the reading puts the position inside its wall.
+spec fn shows_clash(axes: Axes, profile: Profile, position: Point, reading: Reading) -> Bool {
+  exact_gap(axes, profile, position, :measured(reading), reading.height) < 0
+}
+
+fn clash_at(axes: Axes, profile: Profile, position: Point, reading: Reading) -> Clash? {
+  claim (result is not none) == shows_clash(axes, profile, position, reading)
+
+  gap = gap_at_landing(axes, profile, position, reading)
+  if gap >= 0 { return none }
+  Clash { wall: profile.wall, plumb: profile.plumb.name, basis: :measured(reading), depth: -gap }
+}
+
+spec fn clears_every_reading(survey: Survey, position: Point) -> Bool {
+  every profile in survey.profiles {
+    every reading in profile.readings { not shows_clash(survey.axes, profile, position, reading) }
+  }
+}
+
+// A rail runs past every landing, so a wall that bulges there is in its way even if each bracket
+// is clear.
+fn Survey.landing_clashes(self, position: Point) -> List<Clash> {
+  claim result.is_empty() == clears_every_reading(self, position)
+
+  @profiles.flat_map(profile => {
+    profile.readings.filter_map(reading => clash_at(@axes, profile, position, reading))
+  })
+}
+
+// Checking the landings is enough for the whole rail, since estimates are straight lines.
+pub proof fn no_clash_hides_between_landings(
+  survey: Survey,
+  profile: Profile,
+  position: Point,
+  height: Length,
+) {
+  require survey.profiles.has(profile) and clears_every_reading(survey, position)
+
+  claim not is_inside(survey, profile, position, height)
+
+  if profile.look_up(height, survey.limits) is :known(:estimated(span)) {
+    clear_between(survey.axes, profile, position, span, height)
+  }
+}
+
+pub fn Survey.assess(self, rail: Rail) -> Assessment {
+  claim result.rail == rail and result.brackets.size == rail.bracket_heights.size
+  claim every i, height in rail.bracket_heights {
+    result.brackets[i].height == height
+      and result.brackets[i].verdict
+        == @verdict(@profile_of(rail.wall, rail.plumb), rail.position, height)
+  }
+
+  claim result.landing_clashes.is_empty() == clears_every_reading(self, rail.position)
+
+  own_wall = @profile_of(rail.wall, rail.plumb)
+  brackets = rail.bracket_heights.map(height => {
+    Bracket { height, verdict: @verdict(own_wall, rail.position, height) }
+  })
+
+  Assessment { rail, brackets, landing_clashes: @landing_clashes(rail.position) }
+}
+
+// Whether the rail can go in as planned.
+pub fn Assessment.is_ready(self) -> Bool {
+  @landing_clashes.is_empty() and @brackets.all(bracket => bracket.verdict is :reach(_, _))
 }

@@ -55,3 +55,27 @@ test "a wall that the plumb line never measured has no readings" {
   expect survey_with([]).profile_of(:right, plumb_b).readings.is_empty()
   expect survey_with([]).profile_of(:left, plumb_a).readings.is_empty()
 }
+
+fn rail_at(x: Length, bracket_heights: [Length]) -> Rail {
+  position = Point { x, y: 900 }
+  Rail {
+    name: "car",
+    position,
+    wall: :right,
+    plumb: plumb_a,
+    bracket_heights: copy bracket_heights,
+  }
+}
+
+test "a rail is ready only if every bracket has a reach" {
+  expect survey_with([]).assess(rail_at(480, [0, 1500, 3000])).is_ready()
+  expect not survey_with([]).assess(rail_at(480, [0, 1500, 3001])).is_ready()
+}
+
+test "a clash at a landing is found though no bracket is there" {
+  assessment = survey_with([]).assess(rail_at(480.1, [1500]))
+  basis = Basis.measured(span(500, 480).above)
+  expect assessment.brackets[0].verdict is :reach(9.9, _)
+  expect assessment.landing_clashes == [Clash { wall: :right, plumb: "A", basis, depth: 0.1 }]
+  expect not assessment.is_ready()
+}
