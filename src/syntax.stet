@@ -1,0 +1,133 @@
+// Reads each line of a sheet as a statement, without comparing it with the other lines.
+import ./profile { Plumb }
+import ./shaft { Axis, Length, Mm, Point, Wall, max_length }
+
+// Something wrong with a sheet. It has no line if something is missing.
+pub data Problem { line: Int?, message: Text }
+
+// The failure for a sheet that can't be used.
+pub data Refusal { problems: List<Problem> }
+
+pub data Numbered<T> { line: Int, value: T }
+
+pub type LimitKind = spacing | shift
+pub data Limit { kind: LimitKind, amount: Length }
+pub data WallReading { wall: Wall, offset: Length, plumb: Text }
+pub data RailHeading { name: Text, position: Point, wall: Wall, plumb: Text }
+
+pub type Statement =
+  | positive(Wall)
+  | limit(Limit)
+  | plumb(Plumb)
+  | landing(name: Text, height: Length)
+  | reading(WallReading)
+  | rail(RailHeading)
+  | brackets(List<Length>)
+
+const byte_order_mark = "\u{feff}"
+
+type BadLine { message: Text }
+
+table usage(keyword: Str) -> Str? {
+  "positive"                             => "'positive x left|right' or 'positive y front|back'"
+  "limit"                                => "'limit spacing LENGTH' or 'limit shift LENGTH'"
+  "plumb"                                => "'plumb NAME x LENGTH y LENGTH'"
+  "landing"                              => "'landing NAME at HEIGHT'"
+  "left" or "right" or "front" or "back" => "'WALL OFFSET from PLUMB'"
+  "rail"                                 => "'rail NAME x LENGTH y LENGTH wall WALL from PLUMB'"
+  "brackets"                             => "'brackets HEIGHT HEIGHT ...'"
+  else                                   => none
+}
+
+fn is_digits(text: Str) -> Bool {
+  not text.is_empty() and text.bytes.all(byte => byte.is_digit())
+}
+
+// This is stricter than `Mm.read`, which would take 3.200, meant as meters, for 3.2 mm.
+fn is_number(word: Str) -> Bool {
+  unsigned = word.strip_prefix("-") else word.trim_prefix("+")
+  (whole, fraction) = unsigned.cut('.')
+  is_digits(whole)
+    and if fraction is some(tenths) { tenths.size == 1 and is_digits(tenths) } else { true }
+}
+
+fn parse_length(word: Str) -> Length {
+  if not is_number(word) {
+    fail BadLine {
+      message: "'{word}' isn't a number of millimeters, with at most one decimal place",
+    }
+  }
+
+  if Mm.read(word) is some(number) and Length.of(number) is some(length) { return length }
+  fail BadLine { message: "{word} is more than {max_length} mm from zero" }
+}
+
+fn parse_point(x: Str, y: Str) -> Point { Point { x: parse_length(x), y: parse_length(y) } }
+
+fn parse_wall(word: Str) -> Wall {
+  Wall.from_name(word) else fail BadLine { message: "'{word}' isn't left, right, front or back" }
+}
+
+// Returns none if the words don't have the shape of any statement.
+fn parse_words(words: [Str]) -> Statement? {
+  match words {
+    ["positive", axis, direction] => {
+      wall = try Wall.from_name(direction)
+      if Axis.from_name(axis) != wall.axis { return none }
+      :positive(wall)
+    }
+    ["limit", name, length] => {
+      kind = try LimitKind.from_name(name)
+      amount = parse_length(length)
+      if amount < 0 { fail BadLine { message: "a limit can't be negative" } }
+      :limit(Limit { kind, amount })
+    }
+    ["plumb", name, "x", x, "y", y] => :plumb(Plumb { name, position: parse_point(x, y) })
+    ["landing", name, "at", height] => :landing(name, parse_length(height))
+    ["rail", name, "x", x, "y", y, "wall", wall, "from", plumb] => {
+      :rail(RailHeading { name, position: parse_point(x, y), wall: parse_wall(wall), plumb })
+    }
+    ["brackets", _, ..] => :brackets(words[1..].map(word => parse_length(word)))
+    [wall, offset, "from", plumb] => {
+      :reading(WallReading { wall: try Wall.from_name(wall), offset: parse_length(offset), plumb })
+    }
+    else => none
+  }
+}
+
+// Returns none for a line that's blank or only has a comment.
+fn parse_line(line: [u8]) -> Statement? {
+  (code, _) = line.cut('#')
+  text = code.utf8() else fail BadLine { message: "the line isn't UTF-8 text" }
+  words = text.words().list()
+  keyword = try words.first()
+
+  // Words are printed in messages and in the report.
+  if words.any(word => word.chars.any(char => char.is_unsafe_to_print())) {
+    fail BadLine { message: "the line has a control character" }
+  }
+
+  if parse_words(words) is some(statement) { return statement }
+  if usage(keyword) is some(form) { fail BadLine { message: "expected {form}" } }
+  fail BadLine {
+    message: "'{keyword}' isn't positive, limit, plumb, landing, rail, brackets or a wall",
+  }
+}
+
+// Fails with every line that can't be read.
+pub fn parse(sheet: [u8]) -> List<Numbered<Statement>> {
+  body = sheet.strip_prefix(byte_order_mark) else sheet
+  var statements = List<Numbered<Statement>>(), problems = List<Problem>()
+  for index, text in body.split('\n').list() {
+    line = index + 1
+    statement = parse_line(text) catch bad {
+      problems.push(Problem { line, message: bad.message })
+      continue
+    }
+
+    if statement is some(value) { statements.push(Numbered { line, value }) }
+  }
+
+  if not problems.is_empty() { fail Refusal { problems } }
+  statements
+}

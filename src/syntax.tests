@@ -1,0 +1,62 @@
+fn complaint(line: [u8]) -> Text {
+  _ = parse_line(line) catch bad { return bad.message }
+  "accepted"
+}
+
+test "each kind of statement is read" {
+  position = Point { x: -1.5, y: 2 }
+  expect parse_line("positive x left") == :positive(:left)
+  expect parse_line("positive y back") == :positive(:back)
+  expect parse_line("limit shift 0") == :limit(Limit { kind: :shift, amount: 0 })
+  expect parse_line("plumb A x -1.5 y +2") == :plumb(Plumb { name: "A", position })
+  expect parse_line("landing Süd at -1200") == :landing("Süd", -1200)
+  expect parse_line("\tfront  -212.5 from A # rough")
+    == :reading(WallReading { wall: :front, offset: -212.5, plumb: "A" })
+  expect parse_line("rail car x -1.5 y 2 wall back from B")
+    == :rail(RailHeading { name: "car", position, wall: :back, plumb: "B" })
+  expect parse_line("brackets 500 -20") == :brackets([500, -20])
+}
+
+test "a length keeps its sign and its value" (length: Length) {
+  expect parse_length("{length}") == length
+  if length >= 0 { expect parse_length("+{length}") == length }
+}
+
+test "a number that could be misread is refused" {
+  word =
+    each("3.200", "3,200", "1e3", "--5", "-+5", "+-5", "5-", "−5", "-", ".5", "5.", "5mm", "nan")
+  expect complaint("left {word} from A")
+    == "'{word}' isn't a number of millimeters, with at most one decimal place"
+}
+
+test "a number that's out of range is refused" {
+  word = each("10000000.1", "-10000000.1", "99999999999999999999999")
+  expect complaint("brackets {word}") == "{word} is more than 10000000.0 mm from zero"
+  expect parse_line("brackets -10000000 10000000") == :brackets([-max_length, max_length])
+}
+
+test "a line with the wrong shape is told the right one" {
+  expect complaint("positive x back")
+    == "expected 'positive x left|right' or 'positive y front|back'"
+  expect complaint("left - 412 from A") == "expected 'WALL OFFSET from PLUMB'"
+  expect complaint("plumb A y 1 x 2") == "expected 'plumb NAME x LENGTH y LENGTH'"
+  expect complaint("brackets") == "expected 'brackets HEIGHT HEIGHT ...'"
+  expect complaint("limit shift -1") == "a limit can't be negative"
+  expect complaint("rail r x 1 y 2 wall top from A") == "'top' isn't left, right, front or back"
+  expect complaint("rear 5 from A")
+    == "'rear' isn't positive, limit, plumb, landing, rail, brackets or a wall"
+}
+
+test "only a comment may have bytes that can't be printed" {
+  expect complaint("landing \u{1b}[2J at 0") == "the line has a control character"
+  expect complaint([0xff]) == "the line isn't UTF-8 text"
+  expect parse_line(['#', 0xff]) is none
+}
+
+test "line numbers count blank lines and comments, in a file from Windows too" {
+  expect parse("\u{feff}# survey\r\n\r\npositive x left\r\n")
+    == [Numbered { line: 3, value: Statement.positive(:left) }]
+  expect parse("# survey\nwhat\n\npositive x left\nlimit") fails Refusal {
+    problems: [Problem { line: 2, .. }, Problem { line: 5, .. }],
+  }
+}
