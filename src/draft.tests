@@ -1,0 +1,42 @@
+const rail_line = "rail car x 0 y 0 wall left from A"
+
+fn draft_of(lines: [Str]) -> Draft { gather(syntax.parse(lines.join("\n"))) }
+
+test "readings belong to the landing above them" {
+  draft = draft_of([
+    "landing G at 0", "left -1 from A", "right 1 from A", "landing 1 at 9", "left -2 from A",
+  ])
+  lines = draft.landings.map(landing => landing.value.readings.map(reading => reading.line))
+  expect lines == [[2, 3], [5]]
+}
+
+test "a rail's brackets may take several lines" {
+  draft = draft_of([rail_line, "brackets 1 2", "brackets 3", rail_line, "brackets 4"])
+  heights = draft.rails.map(rail => rail.value.bracket_heights.map(height => "{height.value}"))
+  expect heights == [["1.0", "2.0", "3.0"], ["4.0"]]
+}
+
+test "a reading or a bracket that's out of place is refused" {
+  stray_reading = "a reading has to be listed under its landing"
+  stray_brackets = "brackets have to be listed under their rail"
+  lines = [
+    "left -1 from A",
+    "brackets 1",
+    "landing G at 0",
+    rail_line,
+    "left -1 from A",
+    "landing 1 at 9",
+    "brackets 1",
+  ]
+  _ = draft_of(lines) catch refusal {
+    expect refusal.problems == [
+      Problem { line: 1, message: stray_reading },
+      Problem { line: 2, message: stray_brackets },
+      Problem { line: 5, message: stray_reading },
+      Problem { line: 7, message: stray_brackets },
+    ]
+    return
+  }
+
+  expect false
+}
