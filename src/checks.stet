@@ -1,0 +1,149 @@
+// Finds what a draft lacks, and where it contradicts itself.
+import ./draft { Draft }
+import ./profile { Plumb }
+import ./shaft { Axes, Axis, Length, Wall }
+import ./syntax { LimitKind, Numbered, Problem, WallReading }
+
+pub fn declared_positive(draft: Draft, axis: Axis) -> Wall? {
+  draft.positives.first_where(each => each.value.axis == axis)?.value
+}
+
+pub fn declared_axes(draft: Draft) -> Axes? {
+  Axes { x: try declared_positive(draft, :x), y: try declared_positive(draft, :y) }
+}
+
+pub fn declared_limit(draft: Draft, kind: LimitKind) -> Length? {
+  draft.limits.first_where(each => each.value.kind == kind)?.value.amount
+}
+
+pub fn declared_plumb(draft: Draft, name: Str) -> Plumb? {
+  draft.plumbs.first_where(each => each.value.name == name)?.value
+}
+
+fn sign_message(axes: Axes, reading: WallReading) -> Text {
+  wall = reading.wall
+  if reading.offset == 0 {
+    return "a reading of 0 has plumb line {reading.plumb} touching the {wall} wall"
+  }
+
+  positive = match wall.axis {
+    :x => axes.x
+    :y => axes.y
+  }
+
+  needed = if axes.is_positive(wall) { "positive" } else { "negative" }
+  "{reading.offset} puts the {wall} wall on the wrong side of plumb line {reading.plumb}: "
+    + "positive {wall.axis} is toward the {positive}, so a {wall} reading has to be {needed}"
+}
+
+fn wrong_signs(axes: Axes, readings: [Numbered<WallReading>]) -> List<Problem> {
+  readings
+    .filter(each => not axes.is_signed_correctly(each.value.wall, each.value.offset))
+    .map(each => Problem { line: each.line, message: sign_message(axes, each.value) })
+}
+
+// Lists each reading whose sign is wrong.
+pub fn sign_problems(draft: Draft, axes: Axes) -> List<Problem> {
+  claim every landing in draft.landings {
+    every reading in landing.value.readings {
+      axes.is_signed_correctly(reading.value.wall, reading.value.offset)
+        or any problem in result { problem.line == reading.line }
+    }
+  }
+
+  draft.landings.flat_map(landing => wrong_signs(axes, landing.value.readings))
+}
+
+// Nothing has a default, since a guessed direction or limit could give a wrong dimension.
+fn omissions(draft: Draft) -> List<Problem> {
+  var needed = List<Text>()
+  for axis in Axis.all {
+    if declared_positive(draft, axis) is none { needed.push("positive {axis}") }
+  }
+
+  for kind in LimitKind.all {
+    if declared_limit(draft, kind) is none { needed.push("limit {kind}") }
+  }
+
+  if draft.rails.is_empty() { needed.push("rail") }
+
+  var problems =
+    needed.map(start => Problem { line: none, message: "the sheet has no '{start}' line" })
+  for rail in draft.rails {
+    if rail.value.bracket_heights.is_empty() {
+      problems.push(Problem {
+        line: rail.line,
+        message: "rail {rail.value.heading.name} has no brackets",
+      })
+    }
+  }
+
+  problems
+}
+
+// Lists each item that has the same description as an earlier one.
+fn repeats<T>(items: [Numbered<T>], describe: fn(T) -> Text) -> List<Problem> {
+  var first_lines = Map<Text, Int>(), problems = List<Problem>()
+  for item in items {
+    subject = describe(item.value)
+    if first_lines.get(subject) is some(first) {
+      problems.push(Problem {
+        line: item.line,
+        message: "{subject} is already given on line {first}",
+      })
+    } else {
+      first_lines[subject] = item.line
+    }
+  }
+
+  problems
+}
+
+fn repetitions(draft: Draft) -> List<Problem> {
+  repeats(draft.positives, wall => "the positive direction of {wall.axis}")
+    + repeats(draft.limits, limit => "the {limit.kind} limit")
+    + repeats(draft.plumbs, plumb => "plumb line {plumb.name}")
+    + repeats(draft.landings, landing => "landing {landing.name}")
+    + repeats(draft.landings, landing => "a landing at {landing.height}")
+    + repeats(draft.rails, rail => "rail {rail.heading.name}")
+    + draft.landings.flat_map(landing => {
+      repeats(
+        landing.value.readings,
+        each => "this landing's {each.wall} reading from {each.plumb}",
+      )
+    })
+    + draft.rails.flat_map(rail => {
+      repeats(rail.value.bracket_heights, height => "this rail's bracket at {height}")
+    })
+}
+
+fn unknown_plumb(draft: Draft, name: Str, line: Int) -> Problem? {
+  if declared_plumb(draft, name) is not none { return none }
+  Problem { line, message: "the sheet has no plumb line named {name}" }
+}
+
+fn unknown_plumbs(draft: Draft) -> List<Problem> {
+  in_readings = draft.landings.flat_map(landing => {
+    landing.value.readings.filter_map(each => unknown_plumb(draft, each.value.plumb, each.line))
+  })
+
+  in_readings
+    + draft.rails.filter_map(each => unknown_plumb(draft, each.value.heading.plumb, each.line))
+}
+
+// Lists everything that's wrong with the draft. Omissions come first, and the rest in line order.
+pub fn problems_of(draft: Draft) -> List<Problem> {
+  claim if declared_axes(draft) is some(axes) {
+    every landing in draft.landings {
+      every reading in landing.value.readings {
+        axes.is_signed_correctly(reading.value.wall, reading.value.offset)
+          or any problem in result { problem.line == reading.line }
+      }
+    }
+  }
+
+  var problems = omissions(draft) + repetitions(draft) + unknown_plumbs(draft)
+  if declared_axes(draft) is some(axes) { problems.append(sign_problems(draft, axes)) }
+  problems.sort_by(problem => problem.line else 0)
+  problems
+}

@@ -1,0 +1,82 @@
+const sound_sheet = """
+  positive x right
+  positive y front
+  limit spacing 3000
+  limit shift 10
+  plumb A x 0 y 0
+  rail car x 0 y 0 wall left from A
+  brackets 100
+  landing G at 0
+  """
+
+fn complaints(sheet: Str) -> List<Text> {
+  problems_of(draft.gather(syntax.parse(sheet))).map(problem => {
+    if problem.line is some(line) { "{line}: {problem.message}" } else { problem.message }
+  })
+}
+
+// The added lines begin at line 9.
+fn complaints_after(lines: [Str]) -> List<Text> { complaints("{sound_sheet}\n{lines.join("\n")}") }
+
+test "correctly signed readings are accepted" {
+  expect complaints_after(["left -1 from A", "right 1 from A", "front +1 from A", "back -1 from A"])
+    .is_empty()
+}
+
+test "every wrongly signed reading is refused with its line number" {
+  expect complaints_after([
+    "left 412 from A", "right 5 from A", "front -3 from A", "back -0 from A",
+  ])
+    == [
+      "9: 412.0 puts the left wall on the wrong side of plumb line A: "
+        + "positive x is toward the right, so a left reading has to be negative",
+      "11: -3.0 puts the front wall on the wrong side of plumb line A: "
+        + "positive y is toward the front, so a front reading has to be positive",
+      "12: a reading of 0 has plumb line A touching the back wall",
+    ]
+}
+
+test "nothing has a default" {
+  expect complaints("") == [
+    "the sheet has no 'positive x' line",
+    "the sheet has no 'positive y' line",
+    "the sheet has no 'limit spacing' line",
+    "the sheet has no 'limit shift' line",
+    "the sheet has no 'rail' line",
+  ]
+  expect complaints_after(["rail r x 0 y 0 wall left from A"]) == ["9: rail r has no brackets"]
+}
+
+test "nothing may be given twice" {
+  (lines, complaint) = each(
+    ("positive x left", "9: the positive direction of x is already given on line 1"),
+    ("limit shift 10", "9: the shift limit is already given on line 4"),
+    ("plumb A x 1 y 1", "9: plumb line A is already given on line 5"),
+    ("landing G at 5", "9: landing G is already given on line 8"),
+    ("landing 1 at -0.0", "9: a landing at 0.0 is already given on line 8"),
+    ("rail car x 1 y 1 wall left from A\nbrackets 100", "9: rail car is already given on line 6"),
+    (
+      "left -1 from A\nleft -2 from A",
+      "10: this landing's left reading from A is already given on line 9",
+    ),
+    (
+      "rail r x 1 y 1 wall left from A\nbrackets 5 5.0",
+      "10: this rail's bracket at 5.0 is already given on line 10",
+    ),
+  )
+  expect complaints_after([lines]) == [complaint]
+}
+
+test "a plumb line has to be declared, and problems come in line order" {
+  expect complaints_after([
+    "left -1 from a",
+    "limit shift 1",
+    "rail r x 0 y 0 wall left from B",
+    "brackets 1",
+  ])
+    == [
+      "9: the sheet has no plumb line named a",
+      "10: the shift limit is already given on line 4",
+      "11: the sheet has no plumb line named B",
+    ]
+}
