@@ -1,0 +1,84 @@
+// The printed report.
+import unicode
+import ./profile { Basis, Doubt, Limits, Span }
+import ./shaft { Wall }
+import ./survey { Assessment, Bracket, Clash, Survey }
+
+fn basis_text(basis: Basis) -> Text {
+  match basis {
+    :measured(reading) => "measured at landing {reading.landing}"
+    :estimated(span) => "estimated between landings {span.below.landing} and {span.above.landing}"
+  }
+}
+
+fn exceeded_limits(span: Span, limits: Limits) -> Text {
+  var exceeded = List<Text>()
+  if not limits.allows_spacing(span) {
+    exceeded.push("spacing {span.spacing()} is over {limits.spacing}")
+  }
+
+  if not limits.allows_shift(span) { exceeded.push("shift {span.shift()} is over {limits.shift}") }
+  "{exceeded.join(" and ")} between landings {span.below.landing} and {span.above.landing}"
+}
+
+fn doubt_text(doubt: Doubt, limits: Limits) -> Text {
+  match doubt {
+    :no_readings => "this wall has no readings from this plumb line"
+    :below_lowest(lowest) => "the lowest reading is at {lowest.height} (landing {lowest.landing})"
+    :above_highest(highest) =>
+      "the highest reading is at {highest.height} (landing {highest.landing})"
+    :over_limit(span) => exceeded_limits(span, limits)
+  }
+}
+
+fn clash_text(clash: Clash) -> Text {
+  "{clash.depth} inside the {clash.wall} wall (plumb line {clash.plumb}), {basis_text(clash.basis)}"
+}
+
+fn bracket_row(bracket: Bracket, limits: Limits) -> List<Text> {
+  height = "{bracket.height}"
+  match bracket.verdict {
+    :reach(reach, basis) => [height, "{reach}", basis_text(basis)]
+    :clash(clash) => [height, "CLASH", clash_text(clash)]
+    :measure(doubt) => [height, "MEASURE", "take a reading here: {doubt_text(doubt, limits)}"]
+  }
+}
+
+fn rail_section(assessment: Assessment, limits: Limits) -> Text {
+  rail = assessment.rail
+  var rows: List<List<Text>> = [["Height", "Reach", "Notes"]]
+  for bracket in assessment.brackets { rows.push(bracket_row(bracket, limits)) }
+
+  var section = "Rail {rail.name} at x {rail.position.x}, y {rail.position.y}, "
+    + "fixed to the {rail.wall} wall (plumb line {rail.plumb.name})\n"
+  for line in unicode.format_table(rows, [:right, :right]).lines() { section.add("  {line}\n") }
+  for clash in assessment.landing_clashes {
+    section.add("  CLASH: the rail is {clash_text(clash)}\n")
+  }
+
+  section
+}
+
+// A report with no clashes would otherwise seem to vouch for walls that nobody measured.
+fn unmeasured_walls(survey: Survey) -> Text {
+  walls = Wall.all.filter(wall => not survey.profiles.any(profile => profile.wall == wall))
+  if walls.is_empty() { return "" }
+  "Walls with no readings, and so no check for clashes: {walls.map(wall => wall.name).join(", ")}.\n"
+}
+
+fn summary(assessments: [Assessment]) -> Text {
+  verdicts = assessments.flat_map(each => each.brackets.map(bracket => bracket.verdict))
+  with_reach = verdicts.count(verdict => verdict is :reach(_, _))
+  to_measure = verdicts.count(verdict => verdict is :measure(_))
+  clashing = assessments.count(each => not each.landing_clashes.is_empty())
+  "Brackets with a reach: {with_reach} of {verdicts.size}. Brackets to measure: {to_measure}. "
+    + "Rails that clash: {clashing}.\n"
+}
+
+pub fn render(survey: Survey, assessments: [Assessment]) -> Text {
+  limits = survey.limits
+  var report = "Lengths are in mm. "
+    + "Limits for an estimate: landing spacing {limits.spacing}, wall shift {limits.shift}.\n\n"
+  for assessment in assessments { report.add("{rail_section(assessment, limits)}\n") }
+  report + unmeasured_walls(survey) + summary(assessments)
+}
