@@ -69,3 +69,167 @@ test "a reader that goes away ends the tool with 141" with scenarios {
     expect process.wait_for_exit(1m) == 141
   })
 }
+
+// The rest compares the command with a plain model, on generated shafts. The model works in whole
+// tenths of a millimeter, with right and back positive, and its numbers are small so that they
+// often land exactly on a landing, a limit or a wall.
+type Level = Int where 0 <= it <= 12
+type Small = Int where -6 <= it <= 6
+type Distance = Int where 1 <= it <= 9
+type LineNumber = Int where 0 <= it <= 1
+
+table Side | outward: Int | is_on_x: Bool {
+  left     | -1           | true
+  right    | 1            | true
+  front    | -1           | false
+  back     | 1            | false
+}
+
+data Spot { x: Small, y: Small }
+data Taken { level: Level, side: Side, plumb: LineNumber, distance: Distance }
+data Guide { spot: Spot, side: Side, plumb: LineNumber }
+
+data Site {
+  plumbs: [Spot; 2],
+  spacing: Level,
+  shift: Level,
+  taken: List<Taken>,
+  // More readings of the guide's own wall, since few of the others are.
+  own: List<(Level, Distance)>,
+  guide: Guide,
+  is_x_mirrored: Bool,
+  is_y_mirrored: Bool,
+}
+
+// The first reading of each wall from each plumb line at each level.
+fn Site.readings(self) -> List<Taken> {
+  own = @own.map(((level, distance)) => Taken {
+    level,
+    side: @guide.side,
+    plumb: @guide.plumb,
+    distance,
+  })
+
+  var seen = Set<(Int, Int, Int)>(), kept = List<Taken>()
+  for each in own.first_items(4) + @taken {
+    key = (Int(each.level), Int(each.side), Int(each.plumb))
+    if not seen.has(key) { kept.push(each) }
+    seen.add(key)
+  }
+
+  kept
+}
+
+fn tenths(n: Int) -> Text {
+  "{if n < 0 { "-" } else { "" }}{n.abs() / 10}.{n.abs() % 10}"
+}
+
+fn Site.written(self, n: Int, is_on_x: Bool) -> Text {
+  is_mirrored = if is_on_x { @is_x_mirrored } else { @is_y_mirrored }
+  tenths(if is_mirrored { -n } else { n })
+}
+
+fn Site.place(self, spot: Spot) -> Text { "x {@written(spot.x, true)} y {@written(spot.y, false)}" }
+
+fn Site.reading_line(self, reading: Taken, sign: Int) -> Text {
+  offset = @written(sign * reading.side.outward * reading.distance, reading.side.is_on_x)
+  "{reading.side.name} {offset} from P{reading.plumb}"
+}
+
+// The sheet has a bracket at every level, and one beyond each end.
+fn Site.sheet_lines(self, miswritten: Taken?) -> List<Text> {
+  var lines: List<Text> = [
+    "positive x {if @is_x_mirrored { "left" } else { "right" }}",
+    "positive y {if @is_y_mirrored { "front" } else { "back" }}",
+    "limit spacing {tenths(@spacing)}",
+    "limit shift {tenths(@shift)}",
+    "plumb P0 {@place(@plumbs[0])}",
+    "plumb P1 {@place(@plumbs[1])}",
+    "rail R {@place(@guide.spot)} wall {@guide.side.name} from P{@guide.plumb}",
+  ]
+  for level in -1..=13 { lines.push("brackets {tenths(level)}") }
+
+  readings = @readings()
+  for level in reverse 0..13 {
+    lines.push("landing L{level} at {tenths(level)}")
+    for reading in readings.filter(each => each.level == level) {
+      lines.push(@reading_line(reading, if reading == miswritten { -1 } else { 1 }))
+    }
+  }
+
+  lines
+}
+
+fn Site.gap_to(self, reading: Taken) -> Int {
+  plumb = @plumbs[reading.plumb]
+  to_plumb = if reading.side.is_on_x { plumb.x - @guide.spot.x } else { plumb.y - @guide.spot.y }
+  to_plumb * reading.side.outward + reading.distance
+}
+
+// None if the wall isn't known there. A float is exact enough, since halves and zero are exact.
+fn Site.gap_at(self, side: Side, plumb: Int, level: Int) -> F64? {
+  readings = @readings().filter(each => each.side == side and each.plumb == plumb)
+  lower = readings.filter(each => each.level <= level)
+  higher = readings.filter(each => each.level >= level)
+  below = try lower.max_by(each => each.level)
+  above = try higher.min_by(each => each.level)
+  if below == above { return F64(@gap_to(below)) }
+  if above.level - below.level > @spacing or (above.distance - below.distance).abs() > @shift {
+    return none
+  }
+
+  change = (@gap_to(above) - @gap_to(below)) * (level - below.level)
+  F64(@gap_to(below)) + F64(change) / F64(above.level - below.level)
+}
+
+fn Site.expected_cell(self, level: Int) -> Text {
+  gap = @gap_at(@guide.side, @guide.plumb, level) else return "MEASURE"
+  for side in Side.all {
+    for plumb in 0..2 {
+      if @gap_at(side, plumb, level) is some(other) and other < 0 { return "CLASH" }
+    }
+  }
+
+  tenths(gap.round().to_int() else panic("a gap is small"))
+}
+
+test "the report agrees with a plain model, whichever way the axes point" (site: Site)
+    with scenarios {
+  with_tool(() => {
+    result = run_command("-", input: site.sheet_lines(none).join("\n"))
+    expect result.exit_code == 1 and result.stderr == ""
+
+    lines = result.stdout.lines()
+    for level in -1..=13 {
+      cells = lines[level + 5].words().list()
+      expect cells[0] == tenths(level)
+      expect cells[1] == site.expected_cell(level)
+    }
+
+    clashes = site.readings().filter(each => site.gap_to(each) < 0).map(each => {
+      "  CLASH: the rail is {tenths(-site.gap_to(each))} inside the {each.side.name} wall "
+        + "(plumb line P{each.plumb}), measured at landing L{each.level}"
+    })
+
+    printed = lines.filter(line => line.starts_with("  CLASH:"))
+    expect printed.sorted().join("\n") == clashes.sorted().join("\n")
+  })
+}
+
+test "flipping any one reading refuses the sheet at that line" (site: Site, pick: u8)
+    with scenarios {
+  readings = site.readings()
+  if readings.is_empty() { return }
+
+  right = site.sheet_lines(none)
+  wrong = site.sheet_lines(readings[Int(pick) % readings.size])
+  var line = 1
+  while right[line - 1] == wrong[line - 1] { line += 1 }
+
+  with_tool(() => {
+    result = run_command("-", input: wrong.join("\n"))
+    expect result.exit_code == 2 and result.stdout == ""
+    expect result.stderr.starts_with("shaft-survey: line {line}: ")
+    expect result.stderr.lines().size == 1
+  })
+}
