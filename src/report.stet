@@ -70,6 +70,8 @@ fn summary(assessments: [Assessment]) -> Text {
   verdicts = assessments.flat_map(each => each.brackets.map(bracket => bracket.verdict))
   with_reach = verdicts.count(verdict => verdict is :reach(_, _))
   to_measure = verdicts.count(verdict => verdict is :measure(_))
+
+  // A clash at a bracket always comes with one at a landing: see no_clash_hides_between_landings.
   clashing = assessments.count(each => not each.landing_clashes.is_empty())
   "Brackets with a reach: {with_reach} of {verdicts.size}. Brackets to measure: {to_measure}. "
     + "Rails that clash: {clashing}.\n"

@@ -67,6 +67,7 @@ fn Survey.verdict(self, own_wall: Profile, position: Point, height: Length) -> V
       and every profile in @profiles { not is_inside(self, profile, position, height) }
   }
 
+  claim (result is :measure(_)) == (own_wall.look_up(height, @limits) is :unknown(_))
   claim if result is :measure(doubt) { is_justified(doubt, own_wall, @limits, height) }
   claim if result is :clash(_) {
     is_inside(self, own_wall, position, height)
