@@ -14,3 +14,20 @@
 4. A rail that's inside any measured wall, by however little, is reported as a clash, and a bracket there gets no dimension.
 5. Every bracket on my sheet is in the report, and the run succeeds only if each has a dimension and nothing clashes.
 6. Which way I call positive makes no difference to the dimensions.
+
+## Other rules
+- A spacing or shift that's exactly at its limit is allowed. A limit may be zero, but not negative.
+- A bracket at a landing's height uses that landing's reading, whatever the limits.
+- A landing may leave out any reading. The limits then apply to the nearest landings that have it.
+- An estimate never mixes readings from two plumb lines.
+- A reach that's halfway between two tenths is rounded up. A clash's depth is always rounded up, so it's never 0.0.
+- A bracket whose own wall isn't known says MEASURE, even if another wall clashes there. That clash is still listed at its landing.
+- A rail that clashes somewhere still gets reaches for its brackets that are clear.
+- A bracket's row names one clash, with its own wall first. The lines under the table list every clashing reading.
+- The report names any wall that has no readings at all, since it couldn't be checked for clashes.
+- Rails are reported in the sheet's order, and brackets from the bottom up.
+- Lines may come in any order, except that readings go under their landing and brackets under their rail.
+- A sheet is refused if it has no rail, has a rail with no brackets, or names a plumb line that it doesn't declare. Names and keywords are case-sensitive.
+- A sheet is refused if it repeats a direction, a limit, a name, a landing's height, a reading at one landing, or a bracket height on one rail.
+- Problems come in three rounds: lines that can't be read, then lines that are out of place, then signs and everything else. A run lists all the problems of the first round that has any.
+- Outside comments, a sheet has to be UTF-8 with no control characters. A byte-order mark and CR LF line endings are accepted.
