@@ -1,7 +1,7 @@
 // Finds what a draft lacks, and where it contradicts itself.
 import ./draft { Draft }
 import ./profile { Plumb }
-import ./shaft { Axes, Axis, Length, Wall }
+import ./shaft { Axes, Axis, Length, Wall, wall_ahead }
 import ./syntax { LimitKind, Numbered, Problem, WallReading }
 
 pub fn declared_positive(draft: Draft, axis: Axis) -> Wall? {
@@ -42,7 +42,17 @@ fn wrong_signs(axes: Axes, readings: [Numbered<WallReading>]) -> List<Problem> {
     .map(each => Problem { line: each.line, message: sign_message(axes, each.value) })
 }
 
-// Lists each reading whose sign is wrong.
+// Whether the line has a reading that doesn't point at its wall.
+pub spec fn has_wrong_sign(draft: Draft, axes: Axes, line: Int?) -> Bool {
+  any landing in draft.landings {
+    any reading in landing.value.readings {
+      reading.line == line
+        and wall_ahead(axes, reading.value.wall.axis, reading.value.offset) != reading.value.wall
+    }
+  }
+}
+
+// Lists each reading whose sign is wrong, and no other.
 pub fn sign_problems(draft: Draft, axes: Axes) -> List<Problem> {
   claim every landing in draft.landings {
     every reading in landing.value.readings {
@@ -50,6 +60,8 @@ pub fn sign_problems(draft: Draft, axes: Axes) -> List<Problem> {
         or any problem in result { problem.line == reading.line }
     }
   }
+
+  claim every problem in result { has_wrong_sign(draft, axes, problem.line) }
 
   draft.landings.flat_map(landing => wrong_signs(axes, landing.value.readings))
 }

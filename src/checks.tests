@@ -36,6 +36,24 @@ test "every wrongly signed reading is refused with its line number" {
     ]
 }
 
+test "of readings with every mix of signs, just the wrong ones are refused" {
+  // Each has whether its sign is wrong, with right and front positive.
+  readings = [
+    each(("left -1", false), ("left 1", true), ("left 0", true)),
+    each(("right 1", false), ("right -1", true), ("right 0", true)),
+    each(("front 1", false), ("front -1", true), ("front 0", true)),
+    each(("back -1", false), ("back 1", true), ("back 0", true)),
+  ]
+  var lines = List<Text>(), expected = List<Text>()
+  for index, (reading, is_wrong) in readings {
+    lines.push("{reading} from A")
+    if is_wrong { expected.push("{9 + index}") }
+  }
+
+  refused = complaints_after([lines.join("\n")]).map(complaint => "{complaint.cut(':').0}")
+  expect refused == expected
+}
+
 test "nothing has a default" {
   expect complaints("") == [
     "the sheet has no 'positive x' line",
