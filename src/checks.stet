@@ -93,15 +93,28 @@ fn omissions(draft: Draft) -> List<Problem> {
   problems
 }
 
-// Lists each item that has the same description as an earlier one.
-fn repeats<T>(items: [Numbered<T>], describe: fn(T) -> Text) -> List<Problem> {
-  var first_lines = Map<Text, Int>(), problems = List<Problem>()
-  for item in items {
-    subject = describe(item.value)
+// Lists each item that has the same key as an earlier one.
+fn repeats<T, K: Key + Copy>(
+  items: [Numbered<T>],
+  key: fn(T) -> K,
+  describe: fn(T) -> Text,
+) -> List<Problem> {
+  claim result.is_empty() == items.all_distinct(item => key(item.value))
+
+  var first_lines = Map<K, Int>(), problems = List<Problem>()
+  for at, item in items {
+    invariant problems.is_empty() == items[..at].all_distinct(each => key(each.value))
+    invariant every seen, _ in first_lines {
+      any each in items[..at] { key(each.value) == seen }
+    }
+
+    invariant every each in items[..at] { first_lines.has(key(each.value)) }
+
+    subject = key(item.value)
     if first_lines.get(subject) is some(first) {
       problems.push(Problem {
         line: item.line,
-        message: "{subject} is already given on line {first}",
+        message: "{describe(item.value)} is already given on line {first}",
       })
     } else {
       first_lines[subject] = item.line
@@ -111,21 +124,41 @@ fn repeats<T>(items: [Numbered<T>], describe: fn(T) -> Text) -> List<Problem> {
   problems
 }
 
+pub spec fn repeats_nothing(draft: Draft) -> Bool {
+  draft.positives.all_distinct(each => each.value.axis)
+    and draft.limits.all_distinct(each => each.value.kind)
+    and draft.plumbs.all_distinct(each => each.value.name)
+    and draft.landings.all_distinct(each => each.value.name)
+    and draft.landings.all_distinct(each => each.value.height)
+    and draft.rails.all_distinct(each => each.value.heading.name)
+    and draft.landings.all(landing => {
+      landing.value.readings.all_distinct(each => (each.value.wall, each.value.plumb))
+    })
+    and draft.rails.all(rail => rail.value.bracket_heights.all_distinct(each => each.value))
+}
+
 fn repetitions(draft: Draft) -> List<Problem> {
-  repeats(draft.positives, wall => "the positive direction of {wall.axis}")
-    + repeats(draft.limits, limit => "the {limit.kind} limit")
-    + repeats(draft.plumbs, plumb => "plumb line {plumb.name}")
-    + repeats(draft.landings, landing => "landing {landing.name}")
-    + repeats(draft.landings, landing => "a landing at {landing.height}")
-    + repeats(draft.rails, rail => "rail {rail.heading.name}")
+  claim result.is_empty() == repeats_nothing(draft)
+
+  repeats(draft.positives, wall => wall.axis, wall => "the positive direction of {wall.axis}")
+    + repeats(draft.limits, limit => limit.kind, limit => "the {limit.kind} limit")
+    + repeats(draft.plumbs, plumb => plumb.name, plumb => "plumb line {plumb.name}")
+    + repeats(draft.landings, landing => landing.name, landing => "landing {landing.name}")
+    + repeats(draft.landings, landing => landing.height, landing => "a landing at {landing.height}")
+    + repeats(draft.rails, rail => rail.heading.name, rail => "rail {rail.heading.name}")
     + draft.landings.flat_map(landing => {
       repeats(
         landing.value.readings,
+        each => (each.wall, each.plumb),
         each => "this landing's {each.wall} reading from {each.plumb}",
       )
     })
     + draft.rails.flat_map(rail => {
-      repeats(rail.value.bracket_heights, height => "this rail's bracket at {height}")
+      repeats(
+        rail.value.bracket_heights,
+        height => height,
+        height => "this rail's bracket at {height}",
+      )
     })
 }
 
