@@ -9,6 +9,14 @@ pub fn declared_positive(draft: Draft, axis: Axis) -> Wall? {
 }
 
 pub fn declared_axes(draft: Draft) -> Axes? {
+  claim if result is some(axes) {
+    draft.positives.any(each => each.value == axes.x)
+      and draft.positives.any(each => each.value == axes.y)
+  } else {
+    draft.positives.all(each => each.value.axis == :x)
+      or draft.positives.all(each => each.value.axis == :y)
+  }
+
   Axes { x: try declared_positive(draft, :x), y: try declared_positive(draft, :y) }
 }
 
@@ -66,8 +74,19 @@ pub fn sign_problems(draft: Draft, axes: Axes) -> List<Problem> {
   draft.landings.flat_map(landing => wrong_signs(axes, landing.value.readings))
 }
 
+pub spec fn omits_nothing(draft: Draft) -> Bool {
+  draft.positives.any(each => each.value.axis == :x)
+    and draft.positives.any(each => each.value.axis == :y)
+    and draft.limits.any(each => each.value.kind == :spacing)
+    and draft.limits.any(each => each.value.kind == :shift)
+    and draft.rails.size > 0
+    and every rail in draft.rails { rail.value.bracket_heights.size > 0 }
+}
+
 // Nothing has a default, since a guessed direction or limit could give a wrong dimension.
 fn omissions(draft: Draft) -> List<Problem> {
+  claim result.is_empty() == omits_nothing(draft)
+
   var needed = List<Text>()
   for axis in Axis.all {
     if declared_positive(draft, axis) is none { needed.push("positive {axis}") }
@@ -167,13 +186,39 @@ fn unknown_plumb(draft: Draft, name: Str, line: Int) -> Problem? {
   Problem { line, message: "the sheet has no plumb line named {name}" }
 }
 
+spec fn has_plumb(draft: Draft, name: Str) -> Bool {
+  any plumb in draft.plumbs { plumb.value.name == name }
+}
+
+pub spec fn declares_every_plumb(draft: Draft) -> Bool {
+  (every rail in draft.rails { has_plumb(draft, rail.value.heading.plumb) })
+    and every landing in draft.landings {
+      every reading in landing.value.readings { has_plumb(draft, reading.value.plumb) }
+    }
+}
+
 fn unknown_plumbs(draft: Draft) -> List<Problem> {
+  claim result.is_empty() == declares_every_plumb(draft)
+
   in_readings = draft.landings.flat_map(landing => {
     landing.value.readings.filter_map(each => unknown_plumb(draft, each.value.plumb, each.line))
   })
 
   in_readings
     + draft.rails.filter_map(each => unknown_plumb(draft, each.value.heading.plumb, each.line))
+}
+
+// Whether nothing is wrong with the draft, apart perhaps from its signs.
+pub spec fn is_well_formed(draft: Draft) -> Bool {
+  omits_nothing(draft) and repeats_nothing(draft) and declares_every_plumb(draft)
+}
+
+pub spec fn is_acceptable(draft: Draft) -> Bool {
+  is_well_formed(draft) and declared_axes(draft) is some(axes) and every landing in draft.landings {
+    every reading in landing.value.readings {
+      wall_ahead(axes, reading.value.wall.axis, reading.value.offset) == reading.value.wall
+    }
+  }
 }
 
 // Lists everything that's wrong with the draft. Omissions come first, and the rest in line order.
@@ -186,6 +231,12 @@ pub fn problems_of(draft: Draft) -> List<Problem> {
       }
     }
   }
+
+  claim if is_well_formed(draft) and declared_axes(draft) is some(axes) {
+    every problem in result { has_wrong_sign(draft, axes, problem.line) }
+  }
+
+  claim result.is_empty() == is_acceptable(draft)
 
   var problems = omissions(draft) + repetitions(draft) + unknown_plumbs(draft)
   if declared_axes(draft) is some(axes) { problems.append(sign_problems(draft, axes)) }

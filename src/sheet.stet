@@ -1,5 +1,5 @@
 // Turns a sheet's text into a survey and its rails, or refuses it.
-import ./checks { declared_axes, declared_limit, declared_plumb, problems_of }
+import ./checks { declared_axes, declared_limit, declared_plumb, is_acceptable, problems_of }
 import ./draft { Draft, Landing, RailPlan, gather }
 import ./profile { Limits, Plumb, Profile, Reading }
 import ./shaft { Wall }
@@ -42,6 +42,8 @@ fn rail_of(draft: Draft, plan: RailPlan) -> Rail {
 }
 
 fn validate(draft: Draft) -> Sheet {
+  claim succeeds == is_acceptable(draft)
+  claim if fails Refusal { problems } { problems == problems_of(draft) }
   claim if succeeds {
     declared_axes(draft) == result.survey.axes and every landing in draft.landings {
       every reading in landing.value.readings {
