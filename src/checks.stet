@@ -1,5 +1,5 @@
 // Finds what a draft lacks, and where it contradicts itself.
-import ./draft { Draft }
+import ./draft { Draft, Landing }
 import ./profile { Plumb }
 import ./shaft { Axes, Axis, Length, Wall, wall_ahead }
 import ./syntax { LimitKind, Numbered, Problem, WallReading }
@@ -143,6 +143,12 @@ fn repeats<T, K: Key + Copy>(
   problems
 }
 
+pub spec fn repeats_no_reading(landings: [Numbered<Landing>]) -> Bool {
+  every landing in landings {
+    landing.value.readings.all_distinct(each => (each.value.wall, each.value.plumb))
+  }
+}
+
 pub spec fn repeats_nothing(draft: Draft) -> Bool {
   draft.positives.all_distinct(each => each.value.axis)
     and draft.limits.all_distinct(each => each.value.kind)
@@ -150,9 +156,7 @@ pub spec fn repeats_nothing(draft: Draft) -> Bool {
     and draft.landings.all_distinct(each => each.value.name)
     and draft.landings.all_distinct(each => each.value.height)
     and draft.rails.all_distinct(each => each.value.heading.name)
-    and draft.landings.all(landing => {
-      landing.value.readings.all_distinct(each => (each.value.wall, each.value.plumb))
-    })
+    and repeats_no_reading(draft.landings)
     and draft.rails.all(rail => rail.value.bracket_heights.all_distinct(each => each.value))
 }
 

@@ -1,12 +1,77 @@
 // Turns a sheet's text into a survey and its rails, or refuses it.
-import ./checks { declared_axes, declared_limit, declared_plumb, is_acceptable, problems_of }
+import ./checks {
+  declared_axes, declared_limit, declared_plumb, is_acceptable, is_well_formed, problems_of,
+  repeats_no_reading,
+}
 import ./draft { Draft, Landing, RailPlan, gather }
 import ./profile { Limits, Plumb, Profile, Reading }
 import ./shaft { Wall }
 import ./survey { Rail, Survey }
-import ./syntax { Refusal }
+import ./syntax { Numbered, Refusal, WallReading }
 
 pub data Sheet { survey: Survey, rails: List<Rail> }
+
+// Whether the reading, filed under the profile, says just what the sheet's line does.
+spec fn is_copy(
+  profile: Profile,
+  reading: Reading,
+  landing: Landing,
+  written: WallReading,
+) -> Bool {
+  profile.wall == written.wall
+    and profile.plumb.name == written.plumb
+    and reading.landing == landing.name
+    and reading.height == landing.height
+    and reading.offset == written.offset
+}
+
+spec fn holds(profile: Profile, landing: Landing, written: WallReading) -> Bool {
+  any reading in profile.readings { is_copy(profile, reading, landing, written) }
+}
+
+spec fn invents_no_reading(landings: [Numbered<Landing>], profile: Profile) -> Bool {
+  every reading in profile.readings {
+    any landing in landings {
+      any written in landing.value.readings {
+        is_copy(profile, reading, landing.value, written.value)
+      }
+    }
+  }
+}
+
+spec fn loses_no_reading_from(
+  landings: [Numbered<Landing>],
+  plumb: Str,
+  profiles: [Profile],
+) -> Bool {
+  every landing in landings {
+    every written in landing.value.readings {
+      if written.value.plumb == plumb {
+        any profile in profiles { holds(profile, landing.value, written.value) }
+      }
+    }
+  }
+}
+
+// Whether the profiles have every reading of the sheet and no others, with one profile for each
+// wall and plumb line that has any.
+spec fn has_same_readings(draft: Draft, profiles: [Profile]) -> Bool {
+  loses_none = every landing in draft.landings {
+    every written in landing.value.readings {
+      any profile in profiles { holds(profile, landing.value, written.value) }
+    }
+  }
+
+  invents_none = every profile in profiles {
+    draft.plumbs.any(plumb => plumb.value == profile.plumb)
+      and profile.readings.size > 0
+      and invents_no_reading(draft.landings, profile)
+  }
+
+  loses_none
+    and invents_none
+    and profiles.all_distinct(profile => (profile.wall, profile.plumb.name))
+}
 
 fn reading_at(landing: Landing, wall: Wall, plumb: Plumb) -> Reading? {
   found = try landing.readings.first_where(
@@ -15,16 +80,55 @@ fn reading_at(landing: Landing, wall: Wall, plumb: Plumb) -> Reading? {
   Reading { landing: landing.name, height: landing.height, offset: found.value.offset }
 }
 
-fn profiles_of(draft: Draft) -> List<Profile> {
-  landings = draft.landings.sorted_by(landing => landing.value.height)
-  var profiles = List<Profile>()
-  for plumb in draft.plumbs {
-    for wall in Wall.all {
-      readings = landings.filter_map(landing => reading_at(landing.value, wall, plumb.value))
-      if not readings.is_empty() {
-        profiles.push(Profile { wall, plumb: plumb.value, readings })
+fn profile_from(landings: [Numbered<Landing>], wall: Wall, plumb: Plumb) -> Profile {
+  proved require repeats_no_reading(landings)
+  claim result.wall == wall and result.plumb == plumb and invents_no_reading(landings, result)
+  claim every landing in landings {
+    every written in landing.value.readings {
+      if written.value.wall == wall and written.value.plumb == plumb.name {
+        holds(result, landing.value, written.value)
       }
     }
+  }
+
+  readings = landings.filter_map(landing => reading_at(landing.value, wall, plumb))
+  Profile { wall, plumb, readings }
+}
+
+// A profile for each wall that was measured from the plumb line.
+fn profiles_from(landings: [Numbered<Landing>], plumb: Plumb) -> List<Profile> {
+  proved require repeats_no_reading(landings)
+  claim result.all_distinct(profile => profile.wall)
+  claim every profile in result {
+    profile.plumb == plumb and profile.readings.size > 0 and invents_no_reading(landings, profile)
+  }
+
+  claim loses_no_reading_from(landings, plumb.name, result)
+
+  Wall.all
+    .map(wall => profile_from(landings, wall, plumb))
+    .filter(profile => not profile.readings.is_empty())
+}
+
+fn profiles_of(draft: Draft) -> List<Profile> {
+  proved require is_well_formed(draft)
+  claim has_same_readings(draft, result)
+
+  landings = draft.landings.sorted_by(landing => landing.value.height)
+  var profiles = List<Profile>()
+  for at, plumb in draft.plumbs {
+    invariant profiles.all_distinct(profile => (profile.wall, profile.plumb.name))
+    invariant every profile in profiles {
+      draft.plumbs[..at].any(done => done.value == profile.plumb)
+        and profile.readings.size > 0
+        and invents_no_reading(landings, profile)
+    }
+
+    invariant every done in draft.plumbs[..at] {
+      loses_no_reading_from(landings, done.value.name, profiles)
+    }
+
+    profiles.append(profiles_from(landings, plumb.value))
   }
 
   profiles
@@ -44,6 +148,7 @@ fn rail_of(draft: Draft, plan: RailPlan) -> Rail {
 fn validate(draft: Draft) -> Sheet {
   claim succeeds == is_acceptable(draft)
   claim if fails Refusal { problems } { problems == problems_of(draft) }
+  claim if succeeds { has_same_readings(draft, result.survey.profiles) }
   claim if succeeds {
     declared_axes(draft) == result.survey.axes and every landing in draft.landings {
       every reading in landing.value.readings {

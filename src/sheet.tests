@@ -32,6 +32,21 @@ test "readings are sorted by height, and keep their signs" {
   ]
 }
 
+test "two plumb lines' readings of one wall are kept apart" {
+  second_line = """
+    plumb B x -10 y 0
+    landing 3 at 9000
+      left 424 from B
+      left 404 from A
+    """
+  profiles = read_sheet("{jumbled}\n{second_line}").survey.profiles
+  expect profiles.map(each => "{each.plumb.name}, {summary(each)}") == [
+    "A, left: G at 0.0: 401.0, 1 at 3000.0: 405.5, 2 at 6000.0: 403.0, 3 at 9000.0: 404.0",
+    "A, right: G at 0.0: -400.0, 2 at 6000.0: -402.0",
+    "B, left: 3 at 9000.0: 424.0",
+  ]
+}
+
 test "a rail gets its plumb line, and its brackets in order" {
   rail = read_sheet(jumbled).rails[0]
   expect rail.plumb.position.x == 10 and rail.plumb.position.y == 20
