@@ -134,7 +134,21 @@ fn profiles_of(draft: Draft) -> List<Profile> {
   profiles
 }
 
+spec fn is_same_rail(draft: Draft, plan: RailPlan, rail: Rail) -> Bool {
+  rail.name == plan.heading.name
+    and rail.position == plan.heading.position
+    and rail.wall == plan.heading.wall
+    and rail.plumb.name == plan.heading.plumb
+    and draft.plumbs.any(plumb => plumb.value == rail.plumb)
+    and is_permutation(rail.bracket_heights, plan.bracket_heights.map(height => height.value))
+    and every i in 1..rail.bracket_heights.size {
+      rail.bracket_heights[i - 1] <= rail.bracket_heights[i]
+    }
+}
+
 fn rail_of(draft: Draft, plan: RailPlan) -> Rail {
+  claim is_same_rail(draft, plan, result)
+
   heading = plan.heading
   Rail {
     name: heading.name,
@@ -145,10 +159,28 @@ fn rail_of(draft: Draft, plan: RailPlan) -> Rail {
   }
 }
 
+spec fn has_same_limits(draft: Draft, limits: Limits) -> Bool {
+  every limit in draft.limits {
+    limit.value.amount == match limit.value.kind {
+      :spacing => limits.spacing
+      :shift => limits.shift
+    }
+  }
+}
+
+// Whether the sheet says all that the draft does, and nothing else.
+pub spec fn is_faithful(draft: Draft, sheet: Sheet) -> Bool {
+  draft.positives.all(wall => sheet.survey.axes.is_positive(wall.value))
+    and has_same_limits(draft, sheet.survey.limits)
+    and has_same_readings(draft, sheet.survey.profiles)
+    and sheet.rails.size == draft.rails.size
+    and every i, plan in draft.rails { is_same_rail(draft, plan.value, sheet.rails[i]) }
+}
+
 fn validate(draft: Draft) -> Sheet {
   claim succeeds == is_acceptable(draft)
   claim if fails Refusal { problems } { problems == problems_of(draft) }
-  claim if succeeds { has_same_readings(draft, result.survey.profiles) }
+  claim if succeeds { is_faithful(draft, result) }
   claim if succeeds {
     declared_axes(draft) == result.survey.axes and every landing in draft.landings {
       every reading in landing.value.readings {
