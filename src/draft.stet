@@ -16,12 +16,122 @@ pub data Draft {
   rails: List<Numbered<RailPlan>> = [],
 }
 
+// The last `landing` or `rail` among the statements.
+spec fn last_heading(statements: [Numbered<Statement>]) -> Statement? {
+  last = try statements.last()
+  if last.value is :landing(_, _) | :rail(_) { return last.value }
+  last_heading(statements[..statements.size - 1])
+}
+
+spec fn are_in_place(statements: [Numbered<Statement>]) -> Bool {
+  every at, statement in statements {
+    match statement.value {
+      :reading(_) => last_heading(statements[..at]) is some(:landing(_, _))
+      :brackets(_) => last_heading(statements[..at]) is some(:rail(_))
+      else => true
+    }
+  }
+}
+
+// Each reading, with the name and height of the landing above it.
+spec fn written_readings(
+  statements: [Numbered<Statement>],
+) -> [(Text, Length, Numbered<WallReading>)] {
+  last = statements.last() else return []
+  above = statements[..statements.size - 1]
+  if last.value is :reading(value) and last_heading(above) is some(:landing(name, height)) {
+    written_readings(above) + [(name, height, Numbered { line: last.line, value })]
+  } else {
+    written_readings(above)
+  }
+}
+
+spec fn readings_under(landing: Landing) -> [(Text, Length, Numbered<WallReading>)] {
+  landing.readings.map(reading => (landing.name, landing.height, reading))
+}
+
+spec fn filed_readings(landings: [Numbered<Landing>]) -> [(Text, Length, Numbered<WallReading>)] {
+  opaque
+  landings.flat_map(landing => readings_under(landing.value))
+}
+
+// Each bracket height, with the rail above it.
+spec fn written_brackets(statements: [Numbered<Statement>]) -> [(RailHeading, Length)] {
+  last = statements.last() else return []
+  above = statements[..statements.size - 1]
+  if last.value is :brackets(heights) and last_heading(above) is some(:rail(heading)) {
+    written_brackets(above) + heights.map(height => (heading, height))
+  } else {
+    written_brackets(above)
+  }
+}
+
+spec fn brackets_under(rail: RailPlan) -> [(RailHeading, Length)] {
+  rail.bracket_heights.map(height => (rail.heading, height.value))
+}
+
+spec fn filed_brackets(rails: [Numbered<RailPlan>]) -> [(RailHeading, Length)] {
+  opaque
+  rails.flat_map(rail => brackets_under(rail.value))
+}
+
+// Whether the draft has the same statements in the same order, apart from readings and brackets.
+spec fn has_same_declarations(statements: [Numbered<Statement>], draft: Draft) -> Bool {
+  written = statements.map(each => each.value)
+  draft.positives.map(each => Statement.positive(each.value))
+      == written.filter(each => each is :positive(_))
+    and draft.limits.map(each => Statement.limit(each.value))
+      == written.filter(each => each is :limit(_))
+    and draft.plumbs.map(each => Statement.plumb(each.value))
+      == written.filter(each => each is :plumb(_))
+    and draft.landings.map(each => Statement.landing(each.value.name, each.value.height))
+      == written.filter(each => each is :landing(_, _))
+    and draft.rails.map(each => Statement.rail(each.value.heading))
+      == written.filter(each => each is :rail(_))
+}
+
+// Only the last landing or rail is ever added to, so the proof takes that one apart from the rest.
+proof fn filed_in_order(landings: [Numbered<Landing>], rails: [Numbered<RailPlan>]) {
+  claim if landings.last() is some(last) {
+    filed_readings(landings)
+      == filed_readings(landings[..landings.size - 1]) + readings_under(last.value)
+  }
+
+  claim if rails.last() is some(last) {
+    filed_brackets(rails) == filed_brackets(rails[..rails.size - 1]) + brackets_under(last.value)
+  }
+}
+
 // Which heading came last. A reading below a rail is refused, since its landing would be a guess.
 type Section = preamble | landing | rail
 
 pub fn gather(statements: [Numbered<Statement>]) -> Draft {
+  claim succeeds == are_in_place(statements)
+  claim if succeeds { has_same_declarations(statements, result) }
+  claim if succeeds {
+    filed_readings(result.landings) == written_readings(statements)
+  }
+
+  claim if succeeds { filed_brackets(result.rails) == written_brackets(statements) }
+
   var draft = Draft {}, section = Section.preamble, problems = List<Problem>()
-  for statement in statements {
+  for at, statement in statements {
+    invariant match last_heading(statements[..at]) {
+      some(:landing(name, height)) => section == :landing
+        and draft.landings.last() is some(last)
+        and last.value.name == name
+        and last.value.height == height
+      some(:rail(heading)) =>
+        section == :rail and draft.rails.last() is some(last) and last.value.heading == heading
+      else => section == :preamble
+    }
+
+    invariant problems.is_empty() == are_in_place(statements[..at])
+    invariant has_same_declarations(statements[..at], draft)
+    invariant filed_readings(draft.landings) == written_readings(statements[..at])
+    invariant filed_brackets(draft.rails) == written_brackets(statements[..at])
+
+    spec before = draft
     line = statement.line
     match statement.value {
       :positive(wall) => draft.positives.push(Numbered { line, value: wall })
@@ -41,13 +151,14 @@ pub fn gather(statements: [Numbered<Statement>]) -> Draft {
         problems.push(Problem { line, message: "a reading has to be listed under its landing" })
       }
       :brackets(heights) => if section == :rail and edit draft.rails.last() is some(rail) {
-        for height in heights {
-          rail.value.bracket_heights.push(Numbered { line, value: height })
-        }
+        rail.value.bracket_heights.append(heights.map(value => Numbered { line, value }))
       } else {
         problems.push(Problem { line, message: "brackets have to be listed under their rail" })
       }
     }
+
+    proof filed_in_order(before.landings, before.rails)
+    proof filed_in_order(draft.landings, draft.rails)
   }
 
   if not problems.is_empty() { fail Refusal { problems } }
