@@ -51,7 +51,17 @@ fn is_number(word: Str) -> Bool {
     and if fraction is some(tenths) { tenths.size == 1 and is_digits(tenths) } else { true }
 }
 
+// Whether the word is that number in decimal, sign and all.
+spec fn spells(word: Str, length: Length) -> Bool {
+  Mm.read(word) is some(number) and number == length
+}
+
 fn parse_length(word: Str) -> Length {
+  claim if succeeds { spells(word, result) }
+  claim if succeeds {
+    if word.starts_with("-") { result <= 0 } else { result >= 0 }
+  }
+
   if not is_number(word) {
     fail BadLine {
       message: "'{word}' isn't a number of millimeters, with at most one decimal place",
@@ -68,8 +78,39 @@ fn parse_wall(word: Str) -> Wall {
   Wall.from_name(word) else fail BadLine { message: "'{word}' isn't left, right, front or back" }
 }
 
+// Whether the words are how README.md says to write the statement.
+spec fn says(words: [Str], statement: Statement) -> Bool {
+  match statement {
+    :positive(wall) =>
+      words is ["positive", axis, direction] and axis == wall.axis.name and direction == wall.name
+    :limit(limit) =>
+      words is ["limit", kind, amount] and kind == limit.kind.name and spells(amount, limit.amount)
+    :plumb(plumb) => words is ["plumb", name, "x", x, "y", y]
+      and name == plumb.name
+      and spells(x, plumb.position.x)
+      and spells(y, plumb.position.y)
+    :landing(landing, level) =>
+      words is ["landing", name, "at", height] and name == landing and spells(height, level)
+    :reading(reading) => words is [wall, offset, "from", plumb]
+      and wall == reading.wall.name
+      and spells(offset, reading.offset)
+      and plumb == reading.plumb
+    :rail(rail) => words is ["rail", name, "x", x, "y", y, "wall", wall, "from", plumb]
+      and name == rail.name
+      and spells(x, rail.position.x)
+      and spells(y, rail.position.y)
+      and wall == rail.wall.name
+      and plumb == rail.plumb
+    :brackets(heights) => words is ["brackets", ..]
+      and words.size == heights.size + 1
+      and every i, height in heights { spells(words[i + 1], height) }
+  }
+}
+
 // Returns none if the words don't have the shape of any statement.
 fn parse_words(words: [Str]) -> Statement? {
+  claim if succeeds and result is some(statement) { says(words, statement) }
+
   match words {
     ["positive", axis, direction] => {
       wall = try Wall.from_name(direction)
@@ -97,6 +138,13 @@ fn parse_words(words: [Str]) -> Statement? {
 
 // Returns none for a line that's blank or only has a comment.
 fn parse_line(line: [u8]) -> Statement? {
+  claim if succeeds {
+    line.cut('#').0.utf8() is some(written) and match result {
+      some(statement) => says(written.words().list(), statement)
+      none => written.word_list().is_empty()
+    }
+  }
+
   (code, _) = line.cut('#')
   text = code.utf8() else fail BadLine { message: "the line isn't UTF-8 text" }
   words = text.words().list()
@@ -116,9 +164,45 @@ fn parse_line(line: [u8]) -> Statement? {
 
 // Fails with every line that can't be read.
 pub fn parse(sheet: [u8]) -> List<Numbered<Statement>> {
+  spec lines = (sheet.strip_prefix(byte_order_mark) else sheet).parts('\n')
+
+  // Each statement is what its line says, no line is skipped, and they stay in order.
+  claim if succeeds {
+    every statement in result {
+      1 <= statement.line <= lines.size
+        and parse_line(lines[statement.line - 1]) returns some(value)
+        and value == statement.value
+    }
+  }
+
+  claim if succeeds {
+    every index, text in lines {
+      parse_line(text) returns found
+        and (found is none or any statement in result { statement.line == index + 1 })
+    }
+  }
+
+  claim if succeeds {
+    every i in 1..result.size { result[i - 1].line < result[i].line }
+  }
+
   body = sheet.strip_prefix(byte_order_mark) else sheet
   var statements = List<Numbered<Statement>>(), problems = List<Problem>()
   for index, text in body.split('\n').list() {
+    invariant every i in 1..statements.size { statements[i - 1].line < statements[i].line }
+    invariant every statement in statements {
+      1 <= statement.line <= index
+        and parse_line(lines[statement.line - 1]) returns some(value)
+        and value == statement.value
+    }
+
+    invariant if problems.is_empty() {
+      every i in 0..index {
+        parse_line(lines[i]) returns found
+          and (found is none or any statement in statements { statement.line == i + 1 })
+      }
+    }
+
     line = index + 1
     statement = parse_line(text) catch bad {
       problems.push(Problem { line, message: bad.message })

@@ -40,6 +40,9 @@ test "a line with the wrong shape is told the right one" {
     == "expected 'positive x left|right' or 'positive y front|back'"
   expect complaint("left - 412 from A") == "expected 'WALL OFFSET from PLUMB'"
   expect complaint("plumb A y 1 x 2") == "expected 'plumb NAME x LENGTH y LENGTH'"
+  expect complaint("landing G 0") == "expected 'landing NAME at HEIGHT'"
+  expect complaint("rail r x 1 y 2 wall left")
+    == "expected 'rail NAME x LENGTH y LENGTH wall WALL from PLUMB'"
   expect complaint("brackets") == "expected 'brackets HEIGHT HEIGHT ...'"
   expect complaint("limit shift -1") == "a limit can't be negative"
   expect complaint("rail r x 1 y 2 wall top from A") == "'top' isn't left, right, front or back"
