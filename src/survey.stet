@@ -41,9 +41,29 @@ spec fn is_inside(survey: Survey, profile: Profile, position: Point, height: Len
     and exact_gap(survey.axes, profile, position, basis, height) < 0
 }
 
+// Whether the clash names the profile's wall and plumb line, readings of it that may be used at the
+// height, and how deep they put the position inside it.
+spec fn describes(
+  clash: Clash,
+  survey: Survey,
+  profile: Profile,
+  position: Point,
+  height: Length,
+) -> Bool {
+  clash.wall == profile.wall
+    and clash.plumb == profile.plumb.name
+    and is_sound(clash.basis, profile, survey.limits, height)
+    and is_rounded(
+      :inside_by(clash.depth),
+      exact_gap(survey.axes, profile, position, clash.basis, height),
+      denominator(clash.basis),
+    )
+}
+
 // Judges a bracket by one wall alone.
 fn Survey.verdict_against(self, profile: Profile, position: Point, height: Length) -> Verdict {
   claim (result is :clash(_)) == is_inside(self, profile, position, height)
+  claim if result is :clash(clash) { describes(clash, self, profile, position, height) }
 
   match profile.look_up(height, @limits) {
     :unknown(doubt) => :measure(doubt)
@@ -74,6 +94,15 @@ fn Survey.verdict(self, own_wall: Profile, position: Point, height: Length) -> V
       or any profile in @profiles { is_inside(self, profile, position, height) }
   }
 
+  claim if result is :clash(clash) {
+    clash.depth > 0
+      and if is_inside(self, own_wall, position, height) {
+        describes(clash, self, own_wall, position, height)
+      } else {
+        any profile in @profiles { describes(clash, self, profile, position, height) }
+      }
+  }
+
   verdict = @verdict_against(own_wall, position, height)
   if verdict is not :reach(_, _) { return verdict }
 
@@ -89,8 +118,23 @@ spec fn shows_clash(axes: Axes, profile: Profile, position: Point, reading: Read
   exact_gap(axes, profile, position, :measured(reading), reading.height) < 0
 }
 
+// Whether the clash names the reading, its wall and its plumb line, with the exact depth.
+spec fn names(
+  clash: Clash,
+  axes: Axes,
+  profile: Profile,
+  position: Point,
+  reading: Reading,
+) -> Bool {
+  clash.wall == profile.wall
+    and clash.plumb == profile.plumb.name
+    and clash.basis == :measured(reading)
+    and clash.depth.units == -exact_gap(axes, profile, position, :measured(reading), reading.height)
+}
+
 fn clash_at(axes: Axes, profile: Profile, position: Point, reading: Reading) -> Clash? {
   claim (result is not none) == shows_clash(axes, profile, position, reading)
+  claim if result is some(clash) { names(clash, axes, profile, position, reading) }
 
   gap = gap_at_landing(axes, profile, position, reading)
   if gap >= 0 { return none }
@@ -103,10 +147,30 @@ spec fn clears_every_reading(survey: Survey, position: Point) -> Bool {
   }
 }
 
+// Whether every reading that puts the position inside its wall is listed, and nothing else is.
+spec fn lists_each_clash(clashes: [Clash], survey: Survey, position: Point) -> Bool {
+  misses_none = every profile in survey.profiles {
+    every reading in profile.readings {
+      if shows_clash(survey.axes, profile, position, reading) {
+        any clash in clashes { names(clash, survey.axes, profile, position, reading) }
+      }
+    }
+  }
+
+  invents_none = every clash in clashes {
+    clash.depth > 0 and any profile in survey.profiles {
+      any reading in profile.readings { names(clash, survey.axes, profile, position, reading) }
+    }
+  }
+
+  misses_none and invents_none
+}
+
 // A rail runs past every landing, so a wall that bulges there is in its way even if each bracket
 // is clear.
 fn Survey.landing_clashes(self, position: Point) -> List<Clash> {
   claim result.is_empty() == clears_every_reading(self, position)
+  claim lists_each_clash(result, self, position)
 
   @profiles.flat_map(profile => {
     profile.readings.filter_map(reading => clash_at(@axes, profile, position, reading))
@@ -138,6 +202,7 @@ pub fn Survey.assess(self, rail: Rail) -> Assessment {
   }
 
   claim result.landing_clashes.is_empty() == clears_every_reading(self, rail.position)
+  claim lists_each_clash(result.landing_clashes, self, rail.position)
 
   own_wall = @profile_of(rail.wall, rail.plumb)
   brackets = rail.bracket_heights.map(height => {

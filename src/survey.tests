@@ -46,6 +46,11 @@ test "a rail inside a wall that it isn't fixed to gets no reach" {
   expect survey.judge(400, 1500) is :clash(Clash { wall: :back, depth: 5, .. })
 }
 
+test "a bracket that's inside two walls names its own, though the other is deeper" {
+  survey = survey_with([measured(:back, plumb_a, span(800, 800))])
+  expect survey.judge(495, 1500) is :clash(Clash { wall: :right, depth: 5, .. })
+}
+
 test "an exceeded limit on another wall doesn't hold a bracket back" {
   survey = survey_with([measured(:left, plumb_a, span(-500, -600))])
   expect survey.judge(400, 1500) is :reach(90, _)
