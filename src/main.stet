@@ -6,6 +6,7 @@ import io
 import system
 import ./report
 import ./sheet { read_sheet }
+import ./survey { can_go_in }
 import ./syntax { Refusal }
 
 const exit_ready: u8 = 0
@@ -33,6 +34,26 @@ fn print_refusal(refusal: Refusal) {
 }
 
 fn main() -> u8 {
+  // These give the codes as numbers, so that they also check the constants.
+  claim if read_sheet failed _ { result == 2 }
+  claim if io.with_stdout failed _ { result == 3 }
+  claim not (io.with_stdout returned _) or any read_sheet(_) returned accepted {
+    result == if accepted.rails.all(rail => can_go_in(accepted.survey, rail)) { 0 } else { 1 }
+  }
+
+  // Nothing else succeeds, apart from a request such as --help.
+  claim if result == 0 { io.with_stdout returned _ or cli.report called }
+
+  // What's printed is the report on every rail of the accepted sheet.
+  claim not (io.with_stdout returned _)
+    or any report.render(_, _) returned page { io.printed() == page.bytes }
+  claim before io.with_stdout(_) { read_sheet returned _ }
+  claim before report.render(survey, assessments) {
+    any read_sheet(_) returned accepted {
+      survey == accepted.survey and assessments == accepted.rails.map(rail => survey.assess(rail))
+    }
+  }
+
   options = cli.read<Options>("shaft-survey") catch e { return cli.report(e) }
   text = io.reader_or_stdin(options.sheet.path()).read_all() catch e {
     complain("{e}")

@@ -35,6 +35,35 @@ test "the sample succeeds once it has more readings and the clash is mended" wit
   })
 }
 
+test "one rail in trouble fails the run, wherever it's listed" with scenarios {
+  (trouble, summary) = each(
+    (
+      "x 900 y 0 wall right from B\nbrackets 6401",
+      "2 of 3. Brackets to measure: 1. Rails that clash: 0.",
+    ),
+    (
+      "x 995 y 0 wall right from B\nbrackets 3200",
+      "2 of 3. Brackets to measure: 0. Rails that clash: 1.",
+    ),
+    // This one's bracket is clear, and the clash is only at landing 2.
+    (
+      "x 985 y 0 wall right from B\nbrackets 500",
+      "3 of 3. Brackets to measure: 0. Rails that clash: 1.",
+    ),
+  )
+  var rails: List<Text> = [
+    "rail car-left x -850 y 700 wall left from A\nbrackets 2500",
+    "rail car-right x 850 y 700 wall right from B\nbrackets 2500",
+  ]
+  rails.insert(each(0..3), "rail weight {trouble}")
+  (readings, _) = sample_bytes.cut_bytes("rail ")
+  with_tool(() => {
+    result = run_command("-", input: readings.utf8_lossy() + rails.join("\n"))
+    expect result.exit_code == 1
+    expect result.stdout.ends_with("\nBrackets with a reach: {summary}\n")
+  })
+}
+
 test "a wrong sign is refused with its line number, and nothing else is printed" with scenarios {
   stderr = "shaft-survey: line 16: 570.0 puts the left wall on the wrong side of plumb line A: "
     + "positive x is toward the right, so a left reading has to be negative\n"

@@ -71,7 +71,17 @@ pub spec fn is_justified(doubt: Doubt, profile: Profile, limits: Limits, height:
   }
 }
 
+// Whether the wall was measured at the height, or just below and above it within both limits.
+pub spec fn is_known(profile: Profile, limits: Limits, height: Length) -> Bool {
+  profile.readings.any(reading => reading.height == height) or any below in profile.readings {
+    any above in profile.readings {
+      are_neighbors(profile, below, above, height) and are_within(limits, below, above)
+    }
+  }
+}
+
 pub fn Profile.look_up(self, height: Length, limits: Limits) -> Lookup {
+  claim (result is :known(_)) == is_known(self, limits, height)
   claim match result {
     :known(basis) => is_sound(basis, self, limits, height)
     :unknown(doubt) => is_justified(doubt, self, limits, height)

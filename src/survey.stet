@@ -1,6 +1,6 @@
 // What the whole survey says about a rail: a verdict for each bracket, and any clashes.
 import ./fit { clear_between, denominator, exact_gap, fit_at, gap_at_landing, is_rounded }
-import ./profile { Basis, Doubt, Limits, Plumb, Profile, Reading, is_justified, is_sound }
+import ./profile { Basis, Doubt, Limits, Plumb, Profile, Reading, is_justified, is_known, is_sound }
 import ./shaft { Axes, Length, Mm, Point, Wall }
 
 pub data Survey { axes: Axes, limits: Limits, profiles: List<Profile> }
@@ -193,6 +193,13 @@ pub proof fn no_clash_hides_between_landings(
   }
 }
 
+// Whether no reading puts the rail inside a wall, and its own wall is known at every bracket.
+pub spec fn can_go_in(survey: Survey, rail: Rail) -> Bool {
+  clears_every_reading(survey, rail.position) and every height in rail.bracket_heights {
+    is_known(survey.profile_of(rail.wall, rail.plumb), survey.limits, height)
+  }
+}
+
 pub fn Survey.assess(self, rail: Rail) -> Assessment {
   claim result.rail == rail and result.brackets.size == rail.bracket_heights.size
   claim every i, height in rail.bracket_heights {
@@ -204,10 +211,29 @@ pub fn Survey.assess(self, rail: Rail) -> Assessment {
   claim result.landing_clashes.is_empty() == clears_every_reading(self, rail.position)
   claim lists_each_clash(result.landing_clashes, self, rail.position)
 
+  // The summary counts a rail as clashing by its landings alone.
+  claim if result.landing_clashes.is_empty() {
+    every bracket in result.brackets { bracket.verdict is not :clash(_) }
+  }
+
+  claim result.is_ready() == can_go_in(self, rail)
+
   own_wall = @profile_of(rail.wall, rail.plumb)
   brackets = rail.bracket_heights.map(height => {
     Bracket { height, verdict: @verdict(own_wall, rail.position, height) }
   })
+
+  prove if clears_every_reading(self, rail.position) {
+    every height in rail.bracket_heights {
+      every profile in @profiles { not is_inside(self, profile, rail.position, height) }
+    }
+  } by {
+    prove every height in rail.bracket_heights {
+      every profile in @profiles { not is_inside(self, profile, rail.position, height) }
+    } by {
+      no_clash_hides_between_landings(self, profile, rail.position, height)
+    }
+  }
 
   Assessment { rail, brackets, landing_clashes: @landing_clashes(rail.position) }
 }
