@@ -47,6 +47,10 @@ fn main() -> u8 {
   // What's printed is the report on every rail of the accepted sheet.
   claim not (io.with_stdout returned _)
     or any report.render(_, _) returned page { io.printed() == page.bytes }
+  claim before read_sheet(input) {
+    any io.Reader.read_all(_) returned contents { input == contents }
+  }
+
   claim before io.with_stdout(_) { read_sheet returned _ }
   claim before report.render(survey, assessments) {
     any read_sheet(_) returned accepted {

@@ -6,7 +6,7 @@ import ./checks {
 import ./draft { Draft, Landing, RailPlan, gather }
 import ./profile { Limits, Plumb, Profile, Reading }
 import ./shaft { Wall }
-import ./survey { Rail, Survey }
+import ./survey { Rail, Survey, can_go_in }
 import ./syntax { Numbered, Refusal, WallReading }
 
 pub data Sheet { survey: Survey, rails: List<Rail> }
@@ -169,7 +169,7 @@ spec fn has_same_limits(draft: Draft, limits: Limits) -> Bool {
 }
 
 // Whether the sheet says all that the draft does, and nothing else.
-pub spec fn is_faithful(draft: Draft, sheet: Sheet) -> Bool {
+spec fn is_faithful(draft: Draft, sheet: Sheet) -> Bool {
   draft.positives.all(wall => sheet.survey.axes.is_positive(wall.value))
     and has_same_limits(draft, sheet.survey.limits)
     and has_same_readings(draft, sheet.survey.profiles)
@@ -204,4 +204,56 @@ fn validate(draft: Draft) -> Sheet {
   }
 }
 
-pub fn read_sheet(text: [u8]) -> Sheet { validate(gather(syntax.parse(text))) }
+pub fn read_sheet(text: [u8]) -> Sheet {
+  claim succeeds
+    == (syntax.parse(text) returns statements
+      and gather(statements) returns draft
+      and is_acceptable(draft))
+  claim if succeeds {
+    syntax.parse(text) returns statements
+      and gather(statements) returns draft
+      and is_faithful(draft, result)
+  }
+
+  validate(gather(syntax.parse(text)))
+}
+
+// A rail's reaches come from all the readings of its wall from its plumb line, and from no others.
+pub proof fn a_rail_gets_its_own_readings(draft: Draft, sheet: Sheet, rail: Rail) {
+  require is_acceptable(draft) and is_faithful(draft, sheet) and sheet.rails.has(rail)
+
+  spec own_wall = sheet.survey.profile_of(rail.wall, rail.plumb)
+  claim invents_no_reading(draft.landings, own_wall)
+  claim every landing in draft.landings {
+    every written in landing.value.readings {
+      if written.value.wall == rail.wall and written.value.plumb == rail.plumb.name {
+        holds(own_wall, landing.value, written.value)
+      }
+    }
+  }
+}
+
+// After a run that succeeds, nobody finds a wall in the way: from each rail, every wall that was
+// measured is in its own direction, or touching. This uses only the numbers as they were written.
+pub proof fn a_passed_rail_is_within_every_wall(
+  draft: Draft,
+  sheet: Sheet,
+  index: Size,
+  plumb: Numbered<Plumb>,
+  landing: Numbered<Landing>,
+  written: Numbered<WallReading>,
+) {
+  require is_acceptable(draft) and is_faithful(draft, sheet)
+  require index < draft.rails.size and can_go_in(sheet.survey, sheet.rails[index])
+  require draft.landings.has(landing) and landing.value.readings.has(written)
+  require draft.plumbs.has(plumb) and plumb.value.name == written.value.plumb
+
+  spec wall = written.value.wall
+  spec wall_position = plumb.value.position.along(wall.axis) + written.value.offset
+  spec rail_position = draft.rails[index].value.heading.position.along(wall.axis)
+  claim if draft.positives.any(each => each.value == wall) {
+    rail_position <= wall_position
+  } else {
+    wall_position <= rail_position
+  }
+}
