@@ -117,6 +117,7 @@ table Side | outward: Int | is_on_x: Bool {
 data Spot { x: Small, y: Small }
 data Taken { level: Level, side: Side, plumb: LineNumber, distance: Distance }
 data Guide { spot: Spot, side: Side, plumb: LineNumber }
+data Fitting { guide: Guide, levels: List<Int> }
 
 data Site {
   plumbs: [Spot; 2],
@@ -153,6 +154,9 @@ fn tenths(n: Int) -> Text {
   "{if n < 0 { "-" } else { "" }}{n.abs() / 10}.{n.abs() % 10}"
 }
 
+// The names run backward, so that the sheet's order isn't also theirs.
+fn rail_name(index: Int) -> Text { "R{9 - index}" }
+
 fn Site.written(self, n: Int, is_on_x: Bool) -> Text {
   is_mirrored = if is_on_x { @is_x_mirrored } else { @is_y_mirrored }
   tenths(if is_mirrored { -n } else { n })
@@ -167,6 +171,10 @@ fn Site.reading_line(self, reading: Taken, sign: Int) -> Text {
 
 // The sheet has a bracket at every level, and one beyond each end.
 fn Site.sheet_lines(self, miswritten: Taken?) -> List<Text> {
+  @lines_with([Fitting { guide: @guide, levels: List.filled_by(15, i => i - 1) }], miswritten)
+}
+
+fn Site.lines_with(self, rails: [Fitting], miswritten: Taken?) -> List<Text> {
   var lines: List<Text> = [
     "positive x {if @is_x_mirrored { "left" } else { "right" }}",
     "positive y {if @is_y_mirrored { "front" } else { "back" }}",
@@ -174,9 +182,14 @@ fn Site.sheet_lines(self, miswritten: Taken?) -> List<Text> {
     "limit shift {tenths(@shift)}",
     "plumb P0 {@place(@plumbs[0])}",
     "plumb P1 {@place(@plumbs[1])}",
-    "rail R {@place(@guide.spot)} wall {@guide.side.name} from P{@guide.plumb}",
   ]
-  for level in -1..=13 { lines.push("brackets {tenths(level)}") }
+  for index, rail in rails {
+    guide = rail.guide
+    lines.push(
+      "rail {rail_name(index)} {@place(guide.spot)} wall {guide.side.name} from P{guide.plumb}"
+    )
+    for level in rail.levels { lines.push("brackets {tenths(level)}") }
+  }
 
   readings = @readings()
   for level in reverse 0..13 {
@@ -222,6 +235,13 @@ fn Site.expected_cell(self, level: Int) -> Text {
   tenths(gap.round().to_int() else panic("a gap is small"))
 }
 
+fn Site.clash_lines(self) -> List<Text> {
+  @readings().filter(each => @gap_to(each) < 0).map(each => {
+    "  CLASH: the rail is {tenths(-@gap_to(each))} inside the {each.side.name} wall "
+      + "(plumb line P{each.plumb}), measured at landing L{each.level}"
+  })
+}
+
 test "the report agrees with a plain model, whichever way the axes point" (site: Site)
     with scenarios {
   with_tool(() => {
@@ -235,13 +255,8 @@ test "the report agrees with a plain model, whichever way the axes point" (site:
       expect cells[1] == site.expected_cell(level)
     }
 
-    clashes = site.readings().filter(each => site.gap_to(each) < 0).map(each => {
-      "  CLASH: the rail is {tenths(-site.gap_to(each))} inside the {each.side.name} wall "
-        + "(plumb line P{each.plumb}), measured at landing L{each.level}"
-    })
-
     printed = lines.filter(line => line.starts_with("  CLASH:"))
-    expect printed.sorted().join("\n") == clashes.sorted().join("\n")
+    expect printed.sorted().join("\n") == site.clash_lines().sorted().join("\n")
   })
 }
 
@@ -261,4 +276,115 @@ test "flipping any one reading refuses the sheet at that line" (site: Site, pick
     expect result.stderr.starts_with("shaft-survey: line {line}: ")
     expect result.stderr.lines().size == 1
   })
+}
+
+// Rails that are placed at random nearly always clash or lack a reading. So the tests below mend
+// the sheet until its rails are sound, and then may add rails that it wasn't mended for.
+type BracketLevel = Int where -1 <= it <= 13
+type OneOrTwo = Int where 1 <= it <= 2
+
+data Plan { guide: Guide, own: [(Level, Distance); 3], levels: [BracketLevel; 4] }
+
+// If `is_measured`, the rail keeps only the brackets whose wall is known, so it can only clash.
+data Risk { plan: Plan, is_measured: Bool, place: u8 }
+
+fn Site.seen_from(self, guide: Guide) -> Site {
+  Site { ..self, guide, own: [], taken: @readings() }
+}
+
+// Adds the plans' own readings, and drops any reading that one of the sound rails is inside.
+fn Site.mended(self, sound: [Plan], risky: [Plan]) -> Site {
+  own = (sound + risky).flat_map(
+    plan => Site { ..self, guide: plan.guide, own: copy plan.own[..], taken: [] }.readings()
+  )
+  views = sound.map(plan => @seen_from(plan.guide))
+  taken = (own + @taken).filter(reading => views.all(view => view.gap_to(reading) >= 0))
+  Site { ..self, own: [], taken }
+}
+
+// None if the rail is left with no brackets.
+fn Site.fitting(self, plan: Plan, is_measured: Bool) -> Fitting? {
+  guide = plan.guide
+  var levels = List<Int>()
+  for level in plan.levels { levels.push_unique(level) }
+  if is_measured {
+    levels.push_unique(plan.own[0].0)
+    levels.retain(level => @gap_at(guide.side, guide.plumb, level) is not none)
+  }
+
+  if levels.is_empty() { none } else { Fitting { guide, levels } }
+}
+
+fn Site.expect_section(self, section: Str, name: Str, levels: [Int]) {
+  lines = section.lines()
+  spot = @guide.spot
+  expect lines[0]
+    == "Rail {name} at x {@written(spot.x, true)}, y {@written(spot.y, false)}, "
+      + "fixed to the {@guide.side.name} wall (plumb line P{@guide.plumb})"
+  for index, level in levels.sorted() {
+    cells = lines[index + 2].words().list()
+    expect cells[0] == tenths(level)
+    expect cells[1] == @expected_cell(level)
+  }
+
+  expect lines[levels.size + 2..].sorted().join("\n") == @clash_lines().sorted().join("\n")
+}
+
+// Runs the sheet, compares its report with the model's, and returns the exit code.
+fn Site.checked_run(self, rails: [Fitting]) -> Int {
+  result = run_command("-", input: @lines_with(rails, none).join("\n"))
+  sections = result.stdout.split_text("\n\n").list()
+  expect result.stderr == "" and sections.size == rails.size + 2
+
+  var cells = List<Text>(), clashing = 0
+  for index, rail in rails {
+    view = @seen_from(rail.guide)
+    view.expect_section(sections[index + 1], rail_name(index), rail.levels)
+    cells.append(rail.levels.map(level => view.expected_cell(level)))
+    if not view.clash_lines().is_empty() { clashing += 1 }
+  }
+
+  to_measure = cells.count(cell => cell == "MEASURE")
+  with_reach = cells.count(cell => cell != "MEASURE" and cell != "CLASH")
+  unread =
+    Side.all.filter(side => not @readings().any(each => each.side == side)).map(side => side.name)
+  warning = if unread.is_empty() {
+    ""
+  } else {
+    "Walls with no readings, and so no check for clashes: {unread.join(", ")}.\n"
+  }
+
+  expect sections[rails.size + 1]
+    == "{warning}Brackets with a reach: {with_reach} of {cells.size}. "
+      + "Brackets to measure: {to_measure}. Rails that clash: {clashing}.\n"
+  expect result.exit_code == if with_reach == cells.size and clashing == 0 { 0 } else { 1 }
+  result.exit_code
+}
+
+test "a sheet whose rails are all sound succeeds" (rough: Site, plans: [Plan; 3]) with scenarios {
+  site = rough.mended(plans, [])
+  rails = plans.filter_map(plan => site.fitting(plan, true))
+  if rails.is_empty() { return }
+
+  with_tool(() => { expect site.checked_run(rails) == 0 })
+}
+
+test "rails in trouble among sound ones are reported and counted" (
+  rough: Site,
+  plans: [Plan; 2],
+  drawn: [Risk; 2],
+  count: OneOrTwo,
+) with scenarios {
+  risks = drawn[..count]
+  site = rough.mended(plans, risks.map(risk => risk.plan))
+  var rails = plans.filter_map(plan => site.fitting(plan, true))
+  for risk in risks {
+    if site.fitting(risk.plan, risk.is_measured) is some(rail) {
+      rails.insert(Int(risk.place) % (rails.size + 1), rail)
+    }
+  }
+
+  if rails.is_empty() { return }
+
+  with_tool(() => { _ = site.checked_run(rails) })
 }
