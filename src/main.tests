@@ -208,13 +208,17 @@ fn Site.gap_to(self, reading: Taken) -> Int {
   to_plumb * reading.side.outward + reading.distance
 }
 
-// None if the wall isn't known there. A float is exact enough, since halves and zero are exact.
-fn Site.gap_at(self, side: Side, plumb: Int, level: Int) -> F64? {
+// The nearest readings at or below the level, and at or above it.
+fn Site.around(self, side: Side, plumb: Int, level: Int) -> (Taken?, Taken?) {
   readings = @readings().filter(each => each.side == side and each.plumb == plumb)
   lower = readings.filter(each => each.level <= level)
   higher = readings.filter(each => each.level >= level)
-  below = try lower.max_by(each => each.level)
-  above = try higher.min_by(each => each.level)
+  (lower.max_by(each => each.level), higher.min_by(each => each.level))
+}
+
+// None if the wall isn't known there. A float is exact enough, since halves and zero are exact.
+fn Site.gap_at(self, side: Side, plumb: Int, level: Int) -> F64? {
+  (some(below), some(above)) = @around(side, plumb, level) else return none
   if below == above { return F64(@gap_to(below)) }
   if above.level - below.level > @spacing or (above.distance - below.distance).abs() > @shift {
     return none
@@ -235,6 +239,56 @@ fn Site.expected_cell(self, level: Int) -> Text {
   tenths(gap.round().to_int() else panic("a gap is small"))
 }
 
+fn Site.source_note(self, side: Side, plumb: Int, level: Int) -> Text {
+  (some(below), some(above)) = @around(side, plumb, level) else panic("the wall is known")
+  if below == above { return "measured at landing L{level}" }
+  "estimated between landings L{below.level} and L{above.level}"
+}
+
+fn Site.doubt_note(self, level: Int) -> Text {
+  match @around(@guide.side, @guide.plumb, level) {
+    (none, none) => "this wall has no readings from this plumb line"
+    (none, some(lowest)) =>
+      "the lowest reading is at {tenths(lowest.level)} (landing L{lowest.level})"
+    (some(highest), none) =>
+      "the highest reading is at {tenths(highest.level)} (landing L{highest.level})"
+    (some(below), some(above)) => {
+      spacing = above.level - below.level
+      shift = (above.distance - below.distance).abs()
+      var over = List<Text>()
+      if spacing > @spacing {
+        over.push("spacing {tenths(spacing)} is over {tenths(@spacing)}")
+      }
+
+      if shift > @shift { over.push("shift {tenths(shift)} is over {tenths(@shift)}") }
+      "{over.join(" and ")} between landings L{below.level} and L{above.level}"
+    }
+  }
+}
+
+fn Site.clash_note(self, side: Side, plumb: Int, level: Int) -> Text? {
+  gap = try @gap_at(side, plumb, level)
+  if gap >= 0 { return none }
+  depth = (-gap).ceil().to_int() else panic("a gap is small")
+  "{tenths(depth)} inside the {side.name} wall (plumb line P{plumb}), {@source_note(side, plumb, level)}"
+}
+
+// There's a choice only if the rail clears its own wall and is inside several others.
+fn Site.allowed_notes(self, level: Int) -> List<Text> {
+  cell = @expected_cell(level)
+  if cell == "MEASURE" { return ["take a reading here: {@doubt_note(level)}"] }
+  if cell != "CLASH" { return [@source_note(@guide.side, @guide.plumb, level)] }
+  if @clash_note(@guide.side, @guide.plumb, level) is some(own) { return [own] }
+  Side.all.flat_map(side => [0, 1].filter_map(plumb => @clash_note(side, plumb, level)))
+}
+
+fn Site.expect_row(self, row: Str, level: Int) {
+  cells = row.words().list()
+  expect cells[0] == tenths(level)
+  expect cells[1] == @expected_cell(level)
+  expect @allowed_notes(level).has(cells[2..].join(" "))
+}
+
 fn Site.clash_lines(self) -> List<Text> {
   @readings().filter(each => @gap_to(each) < 0).map(each => {
     "  CLASH: the rail is {tenths(-@gap_to(each))} inside the {each.side.name} wall "
@@ -249,11 +303,7 @@ test "the report agrees with a plain model, whichever way the axes point" (site:
     expect result.exit_code == 1 and result.stderr == ""
 
     lines = result.stdout.lines()
-    for level in -1..=13 {
-      cells = lines[level + 5].words().list()
-      expect cells[0] == tenths(level)
-      expect cells[1] == site.expected_cell(level)
-    }
+    for level in -1..=13 { site.expect_row(lines[level + 5], level) }
 
     printed = lines.filter(line => line.starts_with("  CLASH:"))
     expect printed.sorted().join("\n") == site.clash_lines().sorted().join("\n")
@@ -321,11 +371,7 @@ fn Site.expect_section(self, section: Str, name: Str, levels: [Int]) {
   expect lines[0]
     == "Rail {name} at x {@written(spot.x, true)}, y {@written(spot.y, false)}, "
       + "fixed to the {@guide.side.name} wall (plumb line P{@guide.plumb})"
-  for index, level in levels.sorted() {
-    cells = lines[index + 2].words().list()
-    expect cells[0] == tenths(level)
-    expect cells[1] == @expected_cell(level)
-  }
+  for index, level in levels.sorted() { @expect_row(lines[index + 2], level) }
 
   expect lines[levels.size + 2..].sorted().join("\n") == @clash_lines().sorted().join("\n")
 }
