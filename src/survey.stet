@@ -1,7 +1,9 @@
 // What the whole survey says about a rail: a verdict for each bracket, and any clashes.
+part mirror
+
 import ./fit { clear_between, denominator, exact_gap, fit_at, gap_at_landing, is_rounded }
 import ./profile { Basis, Doubt, Limits, Plumb, Profile, Reading, is_justified, is_known, is_sound }
-import ./shaft { Axes, Length, Mm, Point, Wall }
+import ./shaft { Axes, Axis, Length, Mm, Point, Wall }
 
 pub data Survey { axes: Axes, limits: Limits, profiles: List<Profile> }
 
@@ -87,6 +89,7 @@ fn Survey.verdict(self, own_wall: Profile, position: Point, height: Length) -> V
       and every profile in @profiles { not is_inside(self, profile, position, height) }
   }
 
+  claim result is :clash(_) or result == @verdict_against(own_wall, position, height)
   claim (result is :measure(_)) == (own_wall.look_up(height, @limits) is :unknown(_))
   claim if result is :measure(doubt) { is_justified(doubt, own_wall, @limits, height) }
   claim if result is :clash(_) {

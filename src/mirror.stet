@@ -1,0 +1,150 @@
+// Proves that it makes no difference which way a sheet calls positive.
+part of survey
+
+// Whether two sheets' numbers on an axis mean the same, given which way each calls positive.
+spec fn is_same_step(axes: Axes, other: Axes, axis: Axis, step: Length, rewritten: Length) -> Bool {
+  is_reversed = match axis {
+    :x => axes.x != other.x
+    :y => axes.y != other.y
+  }
+
+  rewritten == if is_reversed { -step } else { step }
+}
+
+spec fn is_same_point(axes: Axes, other: Axes, point: Point, rewritten: Point) -> Bool {
+  is_same_step(axes, other, :x, point.x, rewritten.x)
+    and is_same_step(axes, other, :y, point.y, rewritten.y)
+}
+
+spec fn is_same_reading(
+  axes: Axes,
+  other: Axes,
+  axis: Axis,
+  reading: Reading,
+  rewritten: Reading,
+) -> Bool {
+  rewritten.height == reading.height
+    and is_same_step(axes, other, axis, reading.offset, rewritten.offset)
+}
+
+spec fn is_same_wall(axes: Axes, other: Axes, profile: Profile, rewritten: Profile) -> Bool {
+  rewritten.wall == profile.wall
+    and is_same_point(axes, other, profile.plumb.position, rewritten.plumb.position)
+    and rewritten.readings.size == profile.readings.size
+    and every i, reading in profile.readings {
+      is_same_reading(axes, other, profile.wall.axis, reading, rewritten.readings[i])
+    }
+}
+
+spec fn is_same_shaft(survey: Survey, rewritten: Survey) -> Bool {
+  rewritten.limits == survey.limits
+    and rewritten.profiles.size == survey.profiles.size
+    and every i, profile in survey.profiles {
+      is_same_wall(survey.axes, rewritten.axes, profile, rewritten.profiles[i])
+    }
+}
+
+spec fn are_alike(verdict: Verdict, other: Verdict) -> Bool {
+  match verdict {
+    :reach(reach, _) => other is :reach(same, _) and same == reach
+    :clash(_) => other is :clash(_)
+    :measure(_) => other is :measure(_)
+  }
+}
+
+spec fn is_same_basis(axes: Axes, other: Axes, axis: Axis, basis: Basis, rewritten: Basis) -> Bool {
+  match basis {
+    :measured(reading) =>
+      rewritten is :measured(same) and is_same_reading(axes, other, axis, reading, same)
+    :estimated(span) => rewritten is :estimated(same)
+      and is_same_reading(axes, other, axis, span.below, same.below)
+      and is_same_reading(axes, other, axis, span.above, same.above)
+  }
+}
+
+proof fn same_readings_are_used(
+  a: Axes,
+  b: Axes,
+  wall_a: Profile,
+  wall_b: Profile,
+  limits: Limits,
+  height: Length,
+) {
+  require is_same_wall(a, b, wall_a, wall_b)
+
+  claim match wall_a.look_up(height, limits) {
+    :known(basis) => wall_b.look_up(height, limits) is :known(same)
+      and is_same_basis(a, b, wall_a.wall.axis, basis, same)
+    :unknown(_) => wall_b.look_up(height, limits) is :unknown(_)
+  }
+
+  prove wall_a.readings.partition_point(reading => reading.height < height)
+    == wall_b.readings.partition_point(reading => reading.height < height)
+}
+
+proof fn gaps_are_equal(
+  a: Axes,
+  b: Axes,
+  wall_a: Profile,
+  wall_b: Profile,
+  position_a: Point,
+  position_b: Point,
+  basis_a: Basis,
+  basis_b: Basis,
+  height: Length,
+) {
+  require is_same_wall(a, b, wall_a, wall_b) and is_same_point(a, b, position_a, position_b)
+  require is_same_basis(a, b, wall_a.wall.axis, basis_a, basis_b)
+
+  claim denominator(basis_a) == denominator(basis_b)
+  claim exact_gap(a, wall_a, position_a, basis_a, height)
+    == exact_gap(b, wall_b, position_b, basis_b, height)
+}
+
+proof fn one_wall_gives_the_same_verdict(
+  a: Survey,
+  b: Survey,
+  wall_a: Profile,
+  wall_b: Profile,
+  position_a: Point,
+  position_b: Point,
+  height: Length,
+) {
+  require a.limits == b.limits and is_same_wall(a.axes, b.axes, wall_a, wall_b)
+  require is_same_point(a.axes, b.axes, position_a, position_b)
+
+  claim are_alike(
+    a.verdict_against(wall_a, position_a, height),
+    b.verdict_against(wall_b, position_b, height),
+  )
+
+  same_readings_are_used(a.axes, b.axes, wall_a, wall_b, a.limits, height)
+  if wall_a.look_up(height, a.limits) is :known(basis_a)
+      and wall_b.look_up(height, b.limits) is :known(basis_b) {
+    gaps_are_equal(a.axes, b.axes, wall_a, wall_b, position_a, position_b, basis_a, basis_b, height)
+    prove fit_at(a.axes, wall_a, position_a, basis_a, height)
+      == fit_at(b.axes, wall_b, position_b, basis_b, height)
+  }
+}
+
+pub proof fn directions_make_no_difference(
+  a: Survey,
+  b: Survey,
+  wall_a: Profile,
+  wall_b: Profile,
+  position_a: Point,
+  position_b: Point,
+  height: Length,
+) {
+  require is_same_shaft(a, b) and is_same_wall(a.axes, b.axes, wall_a, wall_b)
+  require is_same_point(a.axes, b.axes, position_a, position_b)
+
+  claim are_alike(a.verdict(wall_a, position_a, height), b.verdict(wall_b, position_b, height))
+
+  one_wall_gives_the_same_verdict(a, b, wall_a, wall_b, position_a, position_b, height)
+  prove every i, profile in a.profiles {
+    is_inside(a, profile, position_a, height) == is_inside(b, b.profiles[i], position_b, height)
+  } by {
+    one_wall_gives_the_same_verdict(a, b, profile, b.profiles[i], position_a, position_b, height)
+  }
+}
