@@ -1,6 +1,6 @@
 // How far a rail stands from a wall, or how deep it is inside it.
 import ./profile { Basis, Profile, Reading, Span }
-import ./shaft { Axes, Length, Mm, Point, wall_ahead }
+import ./shaft { Axes, Length, Mm, Point, max_gap, max_length, wall_ahead }
 
 pub type Fit = clear_by(Mm) | inside_by(Mm)
 
@@ -54,9 +54,13 @@ pub fn gap_at_landing(axes: Axes, profile: Profile, rail: Point, reading: Readin
   axes.toward(profile.wall, wall_position - rail.along(axis))
 }
 
+// An estimate adds two gaps, each weighted by a difference in height. These are in tenths.
+const max_spacing = 2 * max_length.units
+const max_weighted_gap = 2 * max_gap.units * max_spacing
+
 // The side of the wall is decided before rounding, which could hide a small clash.
 fn round_gap(gap: Int, divisor: Int) -> Fit {
-  require divisor > 0
+  require 0 < divisor <= max_spacing and -max_weighted_gap <= gap <= max_weighted_gap
   claim is_rounded(result, gap, divisor)
 
   if gap < 0 {

@@ -1,6 +1,8 @@
 // shaft-survey SHEET
 //
 // Reads a survey sheet, and prints either its report or the reasons why it was refused.
+must not panic
+
 import cli
 import io
 import system

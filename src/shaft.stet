@@ -8,6 +8,9 @@ pub const max_length: Mm = 10_000_000
 // A number on the sheet.
 pub type Length = Mm where -max_length <= it <= max_length
 
+// A gap adds up three lengths: a plumb line's position, a reading and a rail's position.
+pub const max_gap: Mm = 3 * max_length
+
 pub type Axis = x | y
 
 // The walls are named as seen from a landing, looking into the shaft.
@@ -35,6 +38,8 @@ pub fn Axes.is_positive(self, wall: Wall) -> Bool { wall == @x or wall == @y }
 // Converts a signed step along the wall's axis to a distance toward that wall, which is negative if
 // the step leads away from it.
 pub fn Axes.toward(self, wall: Wall, step: Mm) -> Mm {
+  require -max_gap <= step <= max_gap
+
   if @is_positive(wall) { step } else { -step }
 }
 

@@ -73,6 +73,12 @@ spec fn has_same_readings(draft: Draft, profiles: [Profile]) -> Bool {
     and profiles.all_distinct(profile => (profile.wall, profile.plumb.name))
 }
 
+spec fn are_rising(landings: [Numbered<Landing>]) -> Bool {
+  every j in 0..landings.size {
+    every i in 0..j { landings[i].value.height < landings[j].value.height }
+  }
+}
+
 fn reading_at(landing: Landing, wall: Wall, plumb: Plumb) -> Reading? {
   found = try landing.readings.first_where(
     each => each.value.wall == wall and each.value.plumb == plumb.name
@@ -81,7 +87,7 @@ fn reading_at(landing: Landing, wall: Wall, plumb: Plumb) -> Reading? {
 }
 
 fn profile_from(landings: [Numbered<Landing>], wall: Wall, plumb: Plumb) -> Profile {
-  proved require repeats_no_reading(landings)
+  proved require are_rising(landings) and repeats_no_reading(landings)
   claim result.wall == wall and result.plumb == plumb and invents_no_reading(landings, result)
   claim every landing in landings {
     every written in landing.value.readings {
@@ -97,7 +103,7 @@ fn profile_from(landings: [Numbered<Landing>], wall: Wall, plumb: Plumb) -> Prof
 
 // A profile for each wall that was measured from the plumb line.
 fn profiles_from(landings: [Numbered<Landing>], plumb: Plumb) -> List<Profile> {
-  proved require repeats_no_reading(landings)
+  proved require are_rising(landings) and repeats_no_reading(landings)
   claim result.all_distinct(profile => profile.wall)
   claim every profile in result {
     profile.plumb == plumb and profile.readings.size > 0 and invents_no_reading(landings, profile)
@@ -147,6 +153,7 @@ spec fn is_same_rail(draft: Draft, plan: RailPlan, rail: Rail) -> Bool {
 }
 
 fn rail_of(draft: Draft, plan: RailPlan) -> Rail {
+  proved require draft.plumbs.any(plumb => plumb.value.name == plan.heading.plumb)
   claim is_same_rail(draft, plan, result)
 
   heading = plan.heading
