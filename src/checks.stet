@@ -122,6 +122,7 @@ fn repeats<T, K: Key + Copy>(
 
   var first_lines = Map<K, Int>(), problems = List<Problem>()
   for at, item in items {
+    // The map has just the keys so far, so a problem is listed exactly when one comes again.
     invariant problems.is_empty() == items[..at].all_distinct(each => key(each.value))
     invariant every seen, _ in first_lines {
       any each in items[..at] { key(each.value) == seen }

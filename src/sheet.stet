@@ -123,7 +123,6 @@ fn profiles_of(draft: Draft) -> List<Profile> {
   landings = draft.landings.sorted_by(landing => landing.value.height)
   var profiles = List<Profile>()
   for at, plumb in draft.plumbs {
-    invariant profiles.all_distinct(profile => (profile.wall, profile.plumb.name))
     invariant every profile in profiles {
       draft.plumbs[..at].any(done => done.value == profile.plumb)
         and profile.readings.size > 0

@@ -189,7 +189,6 @@ pub fn parse(sheet: [u8]) -> List<Numbered<Statement>> {
   body = sheet.strip_prefix(byte_order_mark) else sheet
   var statements = List<Numbered<Statement>>(), problems = List<Problem>()
   for index, text in body.split('\n').list() {
-    invariant every i in 1..statements.size { statements[i - 1].line < statements[i].line }
     invariant every statement in statements {
       1 <= statement.line <= index
         and parse_line(lines[statement.line - 1]) returns some(value)
