@@ -111,9 +111,28 @@ fn profiles_from(landings: [Numbered<Landing>], plumb: Plumb) -> List<Profile> {
 
   claim loses_no_reading_from(landings, plumb.name, result)
 
-  Wall.all
-    .map(wall => profile_from(landings, wall, plumb))
-    .filter(profile => not profile.readings.is_empty())
+  var profiles = List<Profile>()
+  for at, wall in Wall.all {
+    invariant every profile in profiles {
+      Wall.all[..at].has(profile.wall)
+        and profile.plumb == plumb
+        and profile.readings.size > 0
+        and invents_no_reading(landings, profile)
+    }
+
+    invariant every landing in landings {
+      every written in landing.value.readings {
+        if written.value.plumb == plumb.name and Wall.all[..at].has(written.value.wall) {
+          any profile in profiles { holds(profile, landing.value, written.value) }
+        }
+      }
+    }
+
+    found = profile_from(landings, wall, plumb)
+    if not found.readings.is_empty() { profiles.push(found) }
+  }
+
+  profiles
 }
 
 fn profiles_of(draft: Draft) -> List<Profile> {
