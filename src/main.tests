@@ -170,11 +170,11 @@ fn Site.reading_line(self, reading: Taken, sign: Int) -> Text {
 }
 
 // The sheet has a bracket at every level, and one beyond each end.
-fn Site.sheet_lines(self, miswritten: Taken?) -> List<Text> {
+fn Site.sheet_lines(self, miswritten: [Taken]) -> List<Text> {
   @lines_with([Fitting { guide: @guide, levels: List.filled_by(15, i => i - 1) }], miswritten)
 }
 
-fn Site.lines_with(self, rails: [Fitting], miswritten: Taken?) -> List<Text> {
+fn Site.lines_with(self, rails: [Fitting], miswritten: [Taken]) -> List<Text> {
   var lines: List<Text> = [
     "positive x {if @is_x_mirrored { "left" } else { "right" }}",
     "positive y {if @is_y_mirrored { "front" } else { "back" }}",
@@ -195,7 +195,7 @@ fn Site.lines_with(self, rails: [Fitting], miswritten: Taken?) -> List<Text> {
   for level in reverse 0..13 {
     lines.push("landing L{level} at {tenths(level)}")
     for reading in readings.filter(each => each.level == level) {
-      lines.push(@reading_line(reading, if reading == miswritten { -1 } else { 1 }))
+      lines.push(@reading_line(reading, if miswritten.has(reading) { -1 } else { 1 }))
     }
   }
 
@@ -299,7 +299,7 @@ fn Site.clash_lines(self) -> List<Text> {
 test "the report agrees with a plain model, whichever way the axes point" (site: Site)
     with scenarios {
   with_tool(() => {
-    result = run_command("-", input: site.sheet_lines(none).join("\n"))
+    result = run_command("-", input: site.sheet_lines([]).join("\n"))
     expect result.exit_code == 1 and result.stderr == ""
 
     lines = result.stdout.lines()
@@ -315,8 +315,8 @@ test "flipping any one reading refuses the sheet at that line" (site: Site, pick
   readings = site.readings()
   if readings.is_empty() { return }
 
-  right = site.sheet_lines(none)
-  wrong = site.sheet_lines(readings[Int(pick) % readings.size])
+  right = site.sheet_lines([])
+  wrong = site.sheet_lines([readings[Int(pick) % readings.size]])
   var line = 1
   while right[line - 1] == wrong[line - 1] { line += 1 }
 
@@ -325,6 +325,27 @@ test "flipping any one reading refuses the sheet at that line" (site: Site, pick
     expect result.exit_code == 2 and result.stdout == ""
     expect result.stderr.starts_with("shaft-survey: line {line}: ")
     expect result.stderr.lines().size == 1
+  })
+}
+
+test "flipping several readings refuses the sheet at just those lines" (site: Site, picks: [u8; 4])
+    with scenarios {
+  readings = site.readings()
+  if readings.is_empty() { return }
+
+  right = site.sheet_lines([])
+  wrong = site.sheet_lines(picks.map(pick => readings[Int(pick) % readings.size]))
+  var expected = List<Text>()
+  for index, line in wrong {
+    if line != right[index] { expected.push("shaft-survey: line {index + 1}") }
+  }
+
+  with_tool(() => {
+    result = run_command("-", input: wrong.join("\n"))
+    expect result.exit_code == 2 and result.stdout == ""
+    complaints = result.stderr.lines()
+    expect complaints.size == expected.size
+    for index, start in expected { expect complaints[index].starts_with("{start}: ") }
   })
 }
 
@@ -378,7 +399,7 @@ fn Site.expect_section(self, section: Str, name: Str, levels: [Int]) {
 
 // Runs the sheet, compares its report with the model's, and returns the exit code.
 fn Site.checked_run(self, rails: [Fitting]) -> Int {
-  result = run_command("-", input: @lines_with(rails, none).join("\n"))
+  result = run_command("-", input: @lines_with(rails, []).join("\n"))
   sections = result.stdout.split_text("\n\n").list()
   expect result.stderr == "" and sections.size == rails.size + 2
 
