@@ -92,15 +92,41 @@ A refused sheet gets no report. Its problems go to standard error, as here, wher
 
 ## What's proved, and what's tested
 
-Proved, for all values once they've been read from the sheet:
+These are proved for every sheet.
 
-- A sheet with a wrongly signed reading is never accepted. If it declares both directions, the check lists the line of every such reading.
-- A bracket gets a reach only if its wall was measured at that height, or at the nearest heights below and above within both limits. It gets a request for a measurement exactly when that isn't so.
-- A reach is the exact distance to the straight line between those readings, rounded to the nearest 0.1 mm. It's never negative, and never outside the range of the two measured gaps.
-- A bracket gets no reach if the rail is inside any wall that's known at that height, by however little.
-- A rail has a clash at a landing exactly when some reading puts it inside a wall. If it has none, no estimate between landings puts it inside one either.
+**Reading the sheet**
+
+- Each line that's accepted is read as what it says, with its own line number and its numbers' signs. Only blank lines and comments are skipped.
+- Each reading goes with the landing above it, and each bracket with the rail above it.
+- The calculation gets every reading of the sheet, with its sign, height, wall and plumb line, and no others. It also gets the sheet's directions, limits, plumb lines and rails, and each rail's bracket heights from the bottom up.
+- A rail's reaches come from the readings of its own wall from its own plumb line, with none left out.
+
+**Refusing it**
+
+- Once its lines have been read and are in place, a sheet is accepted exactly when nothing is missing or repeated, every plumb line is declared, and every reading points at its wall.
+- If such a sheet declares both directions, the sign check lists the line of every wrongly signed reading, and no other line.
+
+**Reaches and clashes**
+
 - Each of a rail's bracket heights gets its own verdict.
+- A bracket gets a reach only if its wall was measured at that height, or at the nearest heights below and above within both limits. It gets a request for a measurement, with a true reason, exactly when that isn't so.
+- A reach is the exact distance to the straight line between those readings, rounded to the nearest 0.1 mm. It's never negative, and never outside the range of the two measured gaps.
+- A bracket whose wall is known gets a clash in place of a reach exactly when the rail is inside some wall that's known at that height, by however little. The clash names such a wall and its plumb line, the bracket's own if it can, and the depth rounded up to 0.1 mm.
+- A rail's clashes at landings are all the readings that put it inside a wall, and no others, each with its wall, plumb line, landing and exact depth. If it has none, no estimate between landings puts it inside one either.
+- Reversing either axis in the readings and positions changes no bracket's reach, nor whether it gets a reach, a clash or a request.
 
-Only tested: reading the text and counting its lines, filing the readings unchanged under their walls, the other reasons to refuse a sheet, the depth and wall named in a clash, the printed report, the exit codes, and that mirroring an axis changes no dimension. The tests compare the whole command with a separate plain model on generated shafts, and run a sheet of 20,000 landings.
+**The run**
 
-Checked at run time: that each wall's readings are in order of height, and that no arithmetic overflows.
+- A report is printed only for an accepted sheet, and it's made from the verdicts of all that sheet's rails.
+- Once the report is written, the exit code is 0 if every bracket's wall is known and no reading puts any rail inside a wall, and 1 otherwise. A refused sheet gives 2, and a report that can't be written gives 3. Nothing else gives 0, apart from a request such as `--help`.
+- No sheet can make the command panic, by an overflow or in any other way. Running out of memory isn't covered.
+
+The proofs stop at the text on either side, and these are only tested:
+
+- That a well-written line is accepted, and that one which could be misread, such as `3.200`, is refused.
+- Printing a refusal, and the lines that it names for anything but a wrong sign.
+- Turning the verdicts into the report's rows, notes and summary.
+- That a whole sheet, rewritten with an axis reversed, gives the same dimensions.
+- The exit code for a wrong command line, or for a file that can't be read.
+
+The tests compare the command's report and exit code with a separate plain model, on generated shafts with up to four rails, of which none, some or all are in trouble. They also run a sheet of 20,000 landings. No rule relies on a check at run time.
