@@ -142,6 +142,7 @@ fn profiles_of(draft: Draft) -> List<Profile> {
   landings = draft.landings.sorted_by(landing => landing.value.height)
   var profiles = List<Profile>()
   for at, plumb in draft.plumbs {
+    // The profiles so far have just the readings from the plumb lines that are done.
     invariant every profile in profiles {
       draft.plumbs[..at].any(done => done.value == profile.plumb)
         and profile.readings.size > 0
