@@ -117,8 +117,8 @@ These are proved for every sheet.
 
 **The run**
 
-- A report is printed only for an accepted sheet, and it's made from the verdicts of all that sheet's rails.
-- Once the report is written, the exit code is 0 if every bracket's wall is known and no reading puts any rail inside a wall, and 1 otherwise. A refused sheet gives 2, and a report that can't be written gives 3. Nothing else gives 0, apart from a request such as `--help`.
+- The command tries to print a report exactly when the sheet is accepted, and it's made from the verdicts of all that sheet's rails.
+- Once the report is written, the exit code is 0 if every bracket's wall is known and no reading puts any rail inside a wall, and 1 otherwise. A refused sheet gives 2, and a report that can't be written gives 3. Nothing else gives 0 or 1, apart from a request such as `--help`.
 - No sheet can make the command panic, by an overflow or in any other way. Running out of memory isn't covered.
 
 The proofs stop at the text on either side, and these are only tested:

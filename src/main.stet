@@ -43,8 +43,13 @@ fn main() -> u8 {
     result == if accepted.rails.all(rail => can_go_in(accepted.survey, rail)) { 0 } else { 1 }
   }
 
-  // Nothing else succeeds, apart from a request such as --help.
-  claim if result == 0 { io.with_stdout returned _ or cli.report called }
+  // The run can't end early: each step leads to the next, unless it fails or is asked for --help.
+  claim cli.report called
+    or io.reader_or_stdin failed _
+    or io.Reader.read_all failed _
+    or read_sheet called
+  claim after read_sheet(_) returned _ { io.with_stdout called }
+  claim if result <= 1 { io.with_stdout returned _ or cli.report called }
 
   // What's printed is the report on every rail of the accepted sheet.
   claim not (io.with_stdout returned _)

@@ -196,7 +196,9 @@ spec fn has_same_limits(draft: Draft, limits: Limits) -> Bool {
 
 // Whether the sheet says all that the draft does, and nothing else.
 spec fn is_faithful(draft: Draft, sheet: Sheet) -> Bool {
-  draft.positives.all(wall => sheet.survey.axes.is_positive(wall.value))
+  draft.positives.all(
+    wall => wall.value == sheet.survey.axes.x or wall.value == sheet.survey.axes.y
+  )
     and has_same_limits(draft, sheet.survey.limits)
     and has_same_readings(draft, sheet.survey.profiles)
     and sheet.rails.size == draft.rails.size
