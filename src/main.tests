@@ -73,6 +73,15 @@ test "a wrong sign is refused with its line number, and nothing else is printed"
   })
 }
 
+test "a comment that ends with a lone CR doesn't hide the bracket below it" with scenarios {
+  sheet = sample().replace("0 2500 5000", "0 2500 5000  # and one in the headroom\rbrackets 7000")
+  with_tool(() => {
+    result = run_command("-", input: sheet)
+    expect result.exit_code == 2 and result.stdout == ""
+    expect result.stderr.starts_with("shaft-survey: line 27: ")
+  })
+}
+
 test "an omission is refused without a line number" with scenarios {
   with_tool(() => {
     expect run_command("-", input: sample().replace("limit shift 15", "")) == CommandResult {
