@@ -63,3 +63,31 @@ test "line numbers count blank lines and comments, in a file from Windows too" {
     problems: [Problem { line: 2, .. }, Problem { line: 5, .. }],
   }
 }
+
+// Unicode's line endings, and two that come of converting a file badly.
+fn any_line_ending() -> Str {
+  each("\n", "\r\n", "\r", "\u{b}", "\u{c}", "\u{85}", "\u{2028}", "\u{2029}", "\r\r\n", "\n\r")
+}
+
+fn statements_in(sheet: Str) -> List<Statement> { parse(sheet).map(each => each.value) }
+
+test "however its lines end, a sheet is read as it looks or is refused" {
+  lines = [
+    each("landing G at 0", "landing G at 0 # lobby", "# lobby", ""),
+    each("left -5 from A", "brackets 1", "brackets 1 # low"),
+    each("brackets 2", "3"),
+  ]
+  endings = [any_line_ending(), any_line_ending()]
+  sheet = "{lines[0]}{endings[0]}{lines[1]}{endings[1]}{lines[2]}"
+  expected = statements_in(lines.join("\n")) catch _ {
+    expect statements_in(sheet) fails Refusal { .. }
+    return
+  }
+
+  found = statements_in(sheet) catch _ {
+    expect endings.any(ending => not ending.contains("\n"))
+    return
+  }
+
+  expect found == expected
+}
