@@ -26,6 +26,9 @@ pub type Statement =
 
 const byte_order_mark = "\u{feff}"
 
+// Besides LF, an editor may start a new line at any of these.
+const other_line_breaks: List<Text> = ["\r", "\u{b}", "\u{c}", "\u{85}", "\u{2028}", "\u{2029}"]
+
 type BadLine { message: Text }
 
 table usage(keyword: Str) -> Str? {
@@ -148,13 +151,18 @@ fn parse_line(line: [u8]) -> Statement? {
   (code, _) = line.cut('#')
   text = code.utf8() else fail BadLine { message: "the line isn't UTF-8 text" }
   words = text.words().list()
-  keyword = try words.first()
 
   // Words are printed in messages and in the report.
   if words.any(word => word.chars.any(char => char.is_unsafe_to_print())) {
     fail BadLine { message: "the line has a control character" }
   }
 
+  // What looks like the next line would otherwise be taken for part of this one, or of its comment.
+  if other_line_breaks.any(line_break => line.trim().contains(line_break)) {
+    fail BadLine { message: "the line has a line break that isn't LF or CR LF" }
+  }
+
+  keyword = try words.first()
   if parse_words(words) is some(statement) { return statement }
   if usage(keyword) is some(form) { fail BadLine { message: "expected {form}" } }
   fail BadLine {

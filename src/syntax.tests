@@ -56,6 +56,17 @@ test "only a comment may have bytes that can't be printed" {
   expect parse_line(['#', 0xff]) is none
 }
 
+test "a line break inside a line is refused, even in a comment" {
+  line = each("brackets 1\r2", "# low\rbrackets 1", "brackets 1 # low\u{2028}brackets 2")
+  expect complaint(line) == "the line has a line break that isn't LF or CR LF"
+}
+
+test "a page break, or a comment with a byte of some line break, is accepted" {
+  expect parse_line("\u{c}brackets 1\r\r") == :brackets([1])
+  expect parse_line("# Åsa – 2nd visit…") is none
+  expect parse_line(['#', 0x85, 'x']) is none  // This is an ellipsis in Windows-1252.
+}
+
 test "line numbers count blank lines and comments, in a file from Windows too" {
   expect parse("\u{feff}# survey\r\n\r\npositive x left\r\n")
     == [Numbered { line: 3, value: Statement.positive(:left) }]
