@@ -91,6 +91,16 @@ test "an omission is refused without a line number" with scenarios {
   })
 }
 
+test "a wrong sign on x is listed even if y has no direction" with scenarios {
+  sheet = sample().replace("positive y back", "").replace("-570", "570")
+  stderr = "shaft-survey: the sheet has no 'positive y' line\n"
+    + "shaft-survey: line 16: 570.0 puts the left wall on the wrong side of plumb line A: "
+    + "positive x is toward the right, so a left reading has to be negative\n"
+  with_tool(() => {
+    expect run_command("-", input: sheet) == CommandResult { exit_code: 2, stderr }
+  })
+}
+
 test "a missing file, a missing operand and --help" with scenarios {
   with_tool(() => {
     expect run_command("x")
