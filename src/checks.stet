@@ -50,6 +50,27 @@ fn wrong_signs(axes: Axes, readings: [Numbered<WallReading>]) -> List<Problem> {
     .map(each => Problem { line: each.line, message: sign_message(axes, each.value) })
 }
 
+// Whether the reading misses its wall, whichever way any undeclared axis may point.
+spec fn is_wrongly_signed(draft: Draft, reading: WallReading) -> Bool {
+  axis = reading.wall.axis
+  declared = declared_positive(draft, axis)
+  every axes: Axes {
+    if declared is none or declared == axes.x or declared == axes.y {
+      wall_ahead(axes, axis, reading.offset) != reading.wall
+    }
+  }
+}
+
+pub spec fn lists_each_wrong_sign(problems: [Problem], draft: Draft) -> Bool {
+  every landing in draft.landings {
+    every reading in landing.value.readings {
+      if is_wrongly_signed(draft, reading.value) {
+        any problem in problems { problem.line == reading.line }
+      }
+    }
+  }
+}
+
 // Whether the line has a reading that doesn't point at its wall.
 pub spec fn has_wrong_sign(draft: Draft, axes: Axes, line: Int?) -> Bool {
   any landing in draft.landings {
@@ -228,15 +249,7 @@ pub spec fn is_acceptable(draft: Draft) -> Bool {
 
 // Lists everything that's wrong with the draft. Omissions come first, and the rest in line order.
 pub fn problems_of(draft: Draft) -> List<Problem> {
-  claim if declared_axes(draft) is some(axes) {
-    every landing in draft.landings {
-      every reading in landing.value.readings {
-        axes.is_signed_correctly(reading.value.wall, reading.value.offset)
-          or any problem in result { problem.line == reading.line }
-      }
-    }
-  }
-
+  claim lists_each_wrong_sign(result, draft)
   claim if is_well_formed(draft) and declared_axes(draft) is some(axes) {
     every problem in result { has_wrong_sign(draft, axes, problem.line) }
   }

@@ -1,7 +1,7 @@
 // Turns a sheet's text into a survey and its rails, or refuses it.
 import ./checks {
-  declared_axes, declared_limit, declared_plumb, is_acceptable, is_well_formed, problems_of,
-  repeats_no_reading,
+  declared_axes, declared_limit, declared_plumb, is_acceptable, is_well_formed,
+  lists_each_wrong_sign, problems_of, repeats_no_reading,
 }
 import ./draft { Draft, Landing, RailPlan, gather }
 import ./profile { Limits, Plumb, Profile, Reading }
@@ -241,6 +241,11 @@ pub fn read_sheet(text: [u8]) -> Sheet {
     syntax.parse(text) returns statements
       and gather(statements) returns draft
       and is_faithful(draft, result)
+  }
+
+  // Whatever else is missing or repeated, the refusal names every wrongly signed reading.
+  claim if syntax.parse(text) returns statements and gather(statements) returns draft {
+    if fails Refusal { problems } { lists_each_wrong_sign(problems, draft) }
   }
 
   validate(gather(syntax.parse(text)))
