@@ -30,5 +30,6 @@
 - A sheet is refused if it has no rail, has a rail with no brackets, or names a plumb line that it doesn't declare. Names and keywords are case-sensitive.
 - A sheet is refused if it repeats a direction, a limit, a name, a landing's height, a reading at one landing, or a bracket height on one rail.
 - Problems come in three rounds: lines that can't be read, then lines that are out of place, then signs and everything else. A run lists all the problems of the first round that has any.
+- A sign is judged by the first direction that's declared for its axis. If there's none, only a reading of zero is listed as wrong.
 - Outside comments, a sheet has to be UTF-8 with no control characters but white space. A byte-order mark is accepted.
 - Lines end with LF or CR LF. Any other line break inside a line, such as a lone CR, is refused, even in a comment.

@@ -1,10 +1,15 @@
 // Finds what a draft lacks, and where it contradicts itself.
 import ./draft { Draft, Landing }
 import ./profile { Plumb }
-import ./shaft { Axes, Axis, Length, Wall, wall_ahead }
+import ./shaft { Axes, Axis, Length, Wall, is_signed_correctly, wall_ahead }
 import ./syntax { LimitKind, Numbered, Problem, WallReading }
 
 pub fn declared_positive(draft: Draft, axis: Axis) -> Wall? {
+  claim match result {
+    some(wall) => wall.axis == axis and draft.positives.any(each => each.value == wall)
+    none => draft.positives.all(each => each.value.axis != axis)
+  }
+
   draft.positives.first_where(each => each.value.axis == axis)?.value
 }
 
@@ -28,28 +33,6 @@ pub fn declared_plumb(draft: Draft, name: Str) -> Plumb? {
   draft.plumbs.first_where(each => each.value.name == name)?.value
 }
 
-fn sign_message(axes: Axes, reading: WallReading) -> Text {
-  wall = reading.wall
-  if reading.offset == 0 {
-    return "a reading of 0 has plumb line {reading.plumb} touching the {wall} wall"
-  }
-
-  positive = match wall.axis {
-    :x => axes.x
-    :y => axes.y
-  }
-
-  needed = if axes.is_positive(wall) { "positive" } else { "negative" }
-  "{reading.offset} puts the {wall} wall on the wrong side of plumb line {reading.plumb}: "
-    + "positive {wall.axis} is toward the {positive}, so a {wall} reading has to be {needed}"
-}
-
-fn wrong_signs(axes: Axes, readings: [Numbered<WallReading>]) -> List<Problem> {
-  readings
-    .filter(each => not axes.is_signed_correctly(each.value.wall, each.value.offset))
-    .map(each => Problem { line: each.line, message: sign_message(axes, each.value) })
-}
-
 // Whether the reading misses its wall, whichever way any undeclared axis may point.
 spec fn is_wrongly_signed(draft: Draft, reading: WallReading) -> Bool {
   axis = reading.wall.axis
@@ -71,28 +54,47 @@ pub spec fn lists_each_wrong_sign(problems: [Problem], draft: Draft) -> Bool {
   }
 }
 
-// Whether the line has a reading that doesn't point at its wall.
-pub spec fn has_wrong_sign(draft: Draft, axes: Axes, line: Int?) -> Bool {
+spec fn has_wrong_sign(draft: Draft, line: Int?) -> Bool {
   any landing in draft.landings {
     any reading in landing.value.readings {
-      reading.line == line
-        and wall_ahead(axes, reading.value.wall.axis, reading.value.offset) != reading.value.wall
+      reading.line == line and is_wrongly_signed(draft, reading.value)
     }
   }
 }
 
-// Lists each reading whose sign is wrong, and no other.
-pub fn sign_problems(draft: Draft, axes: Axes) -> List<Problem> {
-  claim every landing in draft.landings {
-    every reading in landing.value.readings {
-      axes.is_signed_correctly(reading.value.wall, reading.value.offset)
-        or any problem in result { problem.line == reading.line }
-    }
+// A sign is judged by its own axis alone, and zero is wrong in either direction.
+fn sign_problem(draft: Draft, reading: WallReading, line: Int) -> Problem? {
+  claim (result is not none) == is_wrongly_signed(draft, reading)
+  claim if result is some(problem) { problem.line == line }
+
+  wall = reading.wall
+  if reading.offset == 0 {
+    message = "a reading of 0 has plumb line {reading.plumb} touching the {wall} wall"
+    return Problem { line, message }
   }
 
-  claim every problem in result { has_wrong_sign(draft, axes, problem.line) }
+  // Any other reading points at its wall in one of these, so it takes a direction to refuse it.
+  prove wall_ahead(Axes { x: :right, y: :back }, wall.axis, reading.offset) == wall
+    or wall_ahead(Axes { x: :left, y: :front }, wall.axis, reading.offset) == wall
 
-  draft.landings.flat_map(landing => wrong_signs(axes, landing.value.readings))
+  positive = try declared_positive(draft, wall.axis)
+  if is_signed_correctly(positive, wall, reading.offset) { return none }
+
+  needed = if wall == positive { "positive" } else { "negative" }
+  message =
+    "{reading.offset} puts the {wall} wall on the wrong side of plumb line {reading.plumb}: "
+      + "positive {wall.axis} is toward the {positive}, so a {wall} reading has to be {needed}"
+  Problem { line, message }
+}
+
+// Lists each reading whose sign is wrong, and no other.
+fn sign_problems(draft: Draft) -> List<Problem> {
+  claim lists_each_wrong_sign(result, draft)
+  claim every problem in result { has_wrong_sign(draft, problem.line) }
+
+  draft.landings.flat_map(landing => {
+    landing.value.readings.filter_map(each => sign_problem(draft, each.value, each.line))
+  })
 }
 
 pub spec fn omits_nothing(draft: Draft) -> Bool {
@@ -250,14 +252,14 @@ pub spec fn is_acceptable(draft: Draft) -> Bool {
 // Lists everything that's wrong with the draft. Omissions come first, and the rest in line order.
 pub fn problems_of(draft: Draft) -> List<Problem> {
   claim lists_each_wrong_sign(result, draft)
-  claim if is_well_formed(draft) and declared_axes(draft) is some(axes) {
-    every problem in result { has_wrong_sign(draft, axes, problem.line) }
+  claim if is_well_formed(draft) {
+    every problem in result { has_wrong_sign(draft, problem.line) }
   }
 
   claim result.is_empty() == is_acceptable(draft)
 
-  var problems = omissions(draft) + repetitions(draft) + unknown_plumbs(draft)
-  if declared_axes(draft) is some(axes) { problems.append(sign_problems(draft, axes)) }
+  var problems =
+    omissions(draft) + repetitions(draft) + unknown_plumbs(draft) + sign_problems(draft)
   problems.sort_by(problem => problem.line else 0)
   problems
 }

@@ -65,6 +65,16 @@ test "nothing has a default" {
   expect complaints_after(["rail r x 0 y 0 wall left from A"]) == ["9: rail r has no brackets"]
 }
 
+test "on an axis with no direction, only a reading of zero is known to be wrong" {
+  readings = "left 1 from A\nright 1 from A\nfront -1 from A\nback 0 from A"
+  expect complaints("{sound_sheet.replace("positive y front", "")}\n{readings}") == [
+    "the sheet has no 'positive y' line",
+    "9: 1.0 puts the left wall on the wrong side of plumb line A: "
+      + "positive x is toward the right, so a left reading has to be negative",
+    "12: a reading of 0 has plumb line A touching the back wall",
+  ]
+}
+
 test "nothing may be given twice" {
   (lines, complaint) = each(
     ("positive x left", "9: the positive direction of x is already given on line 1"),

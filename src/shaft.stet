@@ -52,14 +52,20 @@ pub spec fn wall_ahead(axes: Axes, axis: Axis, step: Mm) -> Wall? {
   }
 }
 
-// Whether a reading from a plumb line puts the wall on its own side of that line.
-pub fn Axes.is_signed_correctly(self, wall: Wall, offset: Length) -> Bool {
-  claim result == (wall_ahead(self, wall.axis, offset) == wall)
+// Whether a reading from a plumb line puts the wall on its own side of that line. `positive` is the
+// wall that the reading's axis points at.
+pub fn is_signed_correctly(positive: Wall, wall: Wall, offset: Length) -> Bool {
+  claim every axes: Axes {
+    if positive.axis == wall.axis and axes.is_positive(positive) {
+      result == (wall_ahead(axes, wall.axis, offset) == wall)
+    }
+  }
 
-  @toward(wall, offset) > 0
+  if wall == positive { offset > 0 } else { offset < 0 }
 }
 
 // A reading and its negation are never both accepted, so a slip of the sign is always caught.
-pub proof fn a_slipped_sign_is_caught(axes: Axes, wall: Wall, offset: Length) {
-  claim not (axes.is_signed_correctly(wall, offset) and axes.is_signed_correctly(wall, -offset))
+pub proof fn a_slipped_sign_is_caught(positive: Wall, wall: Wall, offset: Length) {
+  claim not (is_signed_correctly(positive, wall, offset)
+    and is_signed_correctly(positive, wall, -offset))
 }

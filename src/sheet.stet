@@ -5,7 +5,7 @@ import ./checks {
 }
 import ./draft { Draft, Landing, RailPlan, gather }
 import ./profile { Limits, Plumb, Profile, Reading }
-import ./shaft { Wall }
+import ./shaft { Wall, wall_ahead }
 import ./survey { Rail, Survey, can_go_in }
 import ./syntax { Numbered, Refusal, WallReading }
 
@@ -212,7 +212,8 @@ fn validate(draft: Draft) -> Sheet {
   claim if succeeds {
     declared_axes(draft) == result.survey.axes and every landing in draft.landings {
       every reading in landing.value.readings {
-        result.survey.axes.is_signed_correctly(reading.value.wall, reading.value.offset)
+        wall_ahead(result.survey.axes, reading.value.wall.axis, reading.value.offset)
+          == reading.value.wall
       }
     }
   }
