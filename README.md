@@ -54,7 +54,7 @@ Every number is in millimeters, with at most one decimal place, and within 10 km
 | `rail NAME x LENGTH y LENGTH wall WALL from PLUMB` | Where a rail goes, the wall that it's fixed to, and the plumb line whose readings of that wall to use. |
 | `brackets HEIGHT HEIGHT ...` | The bracket heights of the rail above, on as many lines as you like. |
 
-A rail is treated as a point, so give the position of its back, where the bracket meets it. Its width and any running clearance aren't checked.
+A rail is treated as a point, so give the position of its back, where the bracket meets it. Its width and any running clearance aren't checked. A wall is only checked for a clash at the heights where it was measured or may be estimated.
 
 ## The report
 
@@ -76,7 +76,7 @@ A rail is treated as a point, so give the position of its back, where the bracke
 
     Brackets with a reach: 4 of 7. Brackets to measure: 2. Rails that clash: 1.
 
-To answer a MEASURE, add a `landing` at that height with the new reading. It needn't be a real floor, or have the other walls.
+To answer a MEASURE, add a `landing` at that height with the new reading. It needn't be a real floor, or have the other walls. If there's already a landing at that height, put the reading under it.
 
 A refused sheet gets no report. Its problems go to standard error, as here, where line 16 has lost its minus sign:
 
@@ -89,6 +89,7 @@ A refused sheet gets no report. Its problems go to standard error, as here, wher
 | 1 | A rail clashes, or a measurement is needed. |
 | 2 | The sheet was refused or couldn't be read, or the command line is wrong. |
 | 3 | The report couldn't be written. |
+| 141 | The report was piped to a program that stopped reading it. |
 
 ## What's proved, and what's tested
 
@@ -104,7 +105,7 @@ These are proved for every sheet.
 **Refusing it**
 
 - Once its lines have been read and are in place, a sheet is accepted exactly when nothing is missing or repeated, every plumb line is declared, and every reading points at its wall.
-- If such a sheet declares both directions, the sign check lists the line of every wrongly signed reading, and no other line.
+- Its refusal lists the line of every reading that's zero, or that goes against the direction declared for its axis, whatever else is missing or repeated. The sign check lists no other line.
 
 **Reaches and clashes**
 
@@ -118,12 +119,13 @@ These are proved for every sheet.
 **The run**
 
 - The command tries to print a report exactly when the sheet is accepted, and it's made from the verdicts of all that sheet's rails.
-- Once the report is written, the exit code is 0 if every bracket's wall is known and no reading puts any rail inside a wall, and 1 otherwise. A refused sheet gives 2, and a report that can't be written gives 3. Nothing else gives 0 or 1, apart from a request such as `--help`.
+- Once the report is written, the exit code is 0 if every bracket's wall is known and no reading puts any rail inside a wall, and 1 otherwise. A refused sheet gives 2, and a report that can't be written gives 3, unless a closed pipe ends the run first. Nothing else gives 0 or 1, apart from a request such as `--help`.
 - No sheet can make the command panic, by an overflow or in any other way. Running out of memory isn't covered.
 
 The proofs stop at the text on either side, and these are only tested:
 
-- That a well-written line is accepted, and that one which could be misread, such as `3.200`, is refused.
+- That a well-written line is accepted, and that a number such as `3.200` or `3,200` is refused.
+- That an unusual line ending can't join two lines, or hide one in a comment.
 - Printing a refusal, and the lines that it names for anything but a wrong sign.
 - Turning the verdicts into the report's rows, notes and summary.
 - That a whole sheet, rewritten with an axis reversed, gives the same dimensions.
