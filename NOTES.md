@@ -6,6 +6,10 @@
 - **Does an exceeded limit on one wall hold back brackets on another?** No. Only the wall that a bracket is fixed to has to be known at its height. The other walls are checked for a clash wherever they're known.
 - **How tall is a rail?** The sheet doesn't say, so it's taken to pass every landing, even above and below its brackets.
 - **Which reading counts when two plumb lines measure one wall?** The rail names the line that its reaches come from. A reading from any line can show a clash.
+- **Should another plumb line's reading hold back an estimate that it contradicts?** It doesn't. If the sample gains `landing mid at 2500` with `left -1400 from B`, that wall is 100.0 from rail car-left, but its bracket there still gets 168.3 from line A, with no warning. The alternative is MEASURE when two lines disagree by more than the shift limit, though they may be measuring different parts of the wall.
+- **Should a bracket get a reach between two landings where its rail clashes?** It does if the clash is with another wall, and that wall exceeds a limit between them. The clashes are still listed, and the run exits with 1. The alternative is to give no reaches for a rail that clashes anywhere.
+- **Should the report say where another wall couldn't be checked?** It only names walls with no readings at all. One that was measured at a single landing gets no warning, and the run can succeed. The alternative is to list the heights that weren't checked.
+- **Should a sheet have to say enough to catch slips that leave it well formed?** It doesn't. `brackets 2 500` is two brackets, and `2.5`, meant as meters, is 2.5 mm. A sheet that's cut short may lose brackets or rails, or read `7000` as `70`. A rail's position with the wrong sign just gets a very long reach. The alternatives are a unit on each number, a closing `end` line, and a limit on reach.
 
 ## Rules that must always hold
 1. A reading whose sign puts a wall on the wrong side is refused with its line number. It's never flipped, and its sheet gives no dimensions.
