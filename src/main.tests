@@ -323,7 +323,7 @@ test "a contradiction leaves a clash or another request as it is" with scenarios
 type Level = Int where 0 <= it <= 12
 type Small = Int where -6 <= it <= 6
 type Distance = Int where 1 <= it <= 9
-type LineNumber = Int where 0 <= it <= 1
+type LineNumber = Int where 0 <= it <= 2
 
 table Side | outward: Int | is_on_x: Bool {
   left     | -1           | true
@@ -338,7 +338,7 @@ data Guide { spot: Spot, side: Side, plumb: LineNumber }
 data Fitting { guide: Guide, levels: List<Int> }
 
 data Site {
-  plumbs: [Spot; 2],
+  plumbs: [Spot; 3],
   spacing: Level,
   shift: Level,
   taken: List<Taken>,
@@ -375,6 +375,9 @@ fn tenths(n: Int) -> Text {
 // The names run backward, so that the sheet's order isn't also theirs.
 fn rail_name(index: Int) -> Text { "R{9 - index}" }
 
+// Nor are the plumb lines declared in the order of their names.
+const declared_plumbs: [Int; 3] = [1, 2, 0]
+
 fn Site.written(self, n: Int, is_on_x: Bool) -> Text {
   is_mirrored = if is_on_x { @is_x_mirrored } else { @is_y_mirrored }
   tenths(if is_mirrored { -n } else { n })
@@ -398,9 +401,8 @@ fn Site.lines_with(self, rails: [Fitting], miswritten: [Taken]) -> List<Text> {
     "positive y {if @is_y_mirrored { "front" } else { "back" }}",
     "limit spacing {tenths(@spacing)}",
     "limit shift {tenths(@shift)}",
-    "plumb P0 {@place(@plumbs[0])}",
-    "plumb P1 {@place(@plumbs[1])}",
   ]
+  for plumb in declared_plumbs { lines.push("plumb P{plumb} {@place(@plumbs[plumb])}") }
   for index, rail in rails {
     guide = rail.guide
     lines.push(
@@ -446,14 +448,36 @@ fn Site.gap_at(self, side: Side, plumb: Int, level: Int) -> F64? {
   F64(@gap_to(below)) + F64(change) / F64(above.level - below.level)
 }
 
+// The reading that's furthest off the guide's estimate at the level, if that's over the limit, and
+// its difference rounded up. Differences are multiplied by the spacing, to keep ties exact.
+fn Site.contradiction(self, level: Int) -> (Taken, Int)? {
+  (some(below), some(above)) = @around(@guide.side, @guide.plumb, level) else return none
+  spacing = above.level - below.level
+  var worst: (Taken, Int)? = none, greatest = @shift * spacing
+  for between in below.level + 1..above.level {
+    line = @gap_to(below) * spacing + (@gap_to(above) - @gap_to(below)) * (between - below.level)
+    for plumb in declared_plumbs.filter(each => each != @guide.plumb) {
+      (some(reading), _) = @around(@guide.side, plumb, between) else continue
+      difference = (@gap_to(reading) * spacing - line).abs()
+      if reading.level == between and difference > greatest {
+        greatest = difference
+        worst = (reading, difference.ceil_div(spacing))
+      }
+    }
+  }
+
+  worst
+}
+
 fn Site.expected_cell(self, level: Int) -> Text {
   gap = @gap_at(@guide.side, @guide.plumb, level) else return "MEASURE"
   for side in Side.all {
-    for plumb in 0..2 {
+    for plumb in declared_plumbs {
       if @gap_at(side, plumb, level) is some(other) and other < 0 { return "CLASH" }
     }
   }
 
+  if @contradiction(level) is not none { return "MEASURE" }
   tenths(gap.round().to_int() else panic("a gap is small"))
 }
 
@@ -479,6 +503,11 @@ fn Site.doubt_note(self, level: Int) -> Text {
       }
 
       if shift > @shift { over.push("shift {tenths(shift)} is over {tenths(@shift)}") }
+      if over.is_empty() and @contradiction(level) is some((reading, difference)) {
+        return "landing L{reading.level} (plumb line P{reading.plumb}) is {tenths(difference)} "
+          + "off the estimate, which is over {tenths(@shift)}"
+      }
+
       "{over.join(" and ")} between landings L{below.level} and L{above.level}"
     }
   }
@@ -497,7 +526,7 @@ fn Site.allowed_notes(self, level: Int) -> List<Text> {
   if cell == "MEASURE" { return ["take a reading here: {@doubt_note(level)}"] }
   if cell != "CLASH" { return [@source_note(@guide.side, @guide.plumb, level)] }
   if @clash_note(@guide.side, @guide.plumb, level) is some(own) { return [own] }
-  Side.all.flat_map(side => [0, 1].filter_map(plumb => @clash_note(side, plumb, level)))
+  Side.all.flat_map(side => declared_plumbs.filter_map(plumb => @clash_note(side, plumb, level)))
 }
 
 fn Site.expect_row(self, row: Str, level: Int) {
@@ -574,7 +603,8 @@ type OneOrTwo = Int where 1 <= it <= 2
 
 data Plan { guide: Guide, own: [(Level, Distance); 3], levels: [BracketLevel; 4] }
 
-// If `is_measured`, the rail keeps only the brackets whose wall is known, so it can only clash.
+// If `is_measured`, the rail keeps only the brackets that need no measurement, so it can only
+// clash.
 data Risk { plan: Plan, is_measured: Bool, place: u8 }
 
 fn Site.seen_from(self, guide: Guide) -> Site {
@@ -599,6 +629,7 @@ fn Site.fitting(self, plan: Plan, is_measured: Bool) -> Fitting? {
   if is_measured {
     levels.push_unique(plan.own[0].0)
     levels.retain(level => @gap_at(guide.side, guide.plumb, level) is not none)
+    levels.retain(level => @seen_from(guide).contradiction(level) is none)
   }
 
   if levels.is_empty() { none } else { Fitting { guide, levels } }
@@ -672,4 +703,33 @@ test "rails in trouble among sound ones are reported and counted" (
   if rails.is_empty() { return }
 
   with_tool(() => { _ = site.checked_run(rails) })
+}
+
+// Few of a random site's readings fall within an estimate of the same wall, so here they all do.
+// The guide's own line reads that wall at both ends of the shaft, and perhaps once in between.
+test "estimates are compared with every other line's readings of their wall" (
+  rough: Site,
+  ends: [Distance; 2],
+  others: [(Level, LineNumber, Distance); 8],
+  is_clear: Bool,
+) with scenarios {
+  side = rough.guide.side
+  taken = others.map(((level, plumb, distance)) => Taken { level, side, plumb, distance })
+  inward = -6 * side.outward
+  guide = Guide {
+    ..rough.guide,
+    spot: if is_clear { Spot { x: inward, y: inward } } else { rough.guide.spot },
+  }
+
+  site = Site {
+    ..rough,
+    guide,
+    spacing: 12,
+    own: [(0, ends[0]), (12, ends[1])] + rough.own.first_items(1),
+    taken: taken.filter(each => each.plumb != guide.plumb),
+  }
+
+  with_tool(() => {
+    _ = site.checked_run([Fitting { guide, levels: List.filled_by(13, i => i) }])
+  })
 }

@@ -1,6 +1,7 @@
 // What the whole survey says about a rail: a verdict for each bracket, and any clashes.
 part mirror
 
+import ./contradiction { is_borne_out }
 import ./fit { clear_between, denominator, exact_gap, fit_at, gap_at_landing, is_rounded }
 import ./profile { Basis, Doubt, Limits, Plumb, Profile, Reading, is_justified, is_known, is_sound }
 import ./shaft { Axes, Axis, Length, Mm, Point, Wall }
@@ -209,6 +210,19 @@ pub fn Survey.assess(self, rail: Rail) -> Assessment {
     result.brackets[i].height == height
       and result.brackets[i].verdict
         == @verdict(@profile_of(rail.wall, rail.plumb), rail.position, height)
+  }
+
+  // No reach comes from an estimate that the sheet's own readings contradict.
+  claim every bracket in result.brackets {
+    if bracket.verdict is :reach(_, :estimated(span)) {
+      is_borne_out(
+        @profiles,
+        @profile_of(rail.wall, rail.plumb),
+        span.below,
+        span.above,
+        @limits.shift,
+      )
+    }
   }
 
   claim result.landing_clashes.is_empty() == clears_every_reading(self, rail.position)
