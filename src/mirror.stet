@@ -127,7 +127,7 @@ proof fn one_wall_gives_the_same_verdict(
   }
 }
 
-pub proof fn directions_make_no_difference(
+proof fn provisional_verdicts_are_alike(
   a: Survey,
   b: Survey,
   wall_a: Profile,
@@ -139,12 +139,71 @@ pub proof fn directions_make_no_difference(
   require is_same_shaft(a, b) and is_same_wall(a.axes, b.axes, wall_a, wall_b)
   require is_same_point(a.axes, b.axes, position_a, position_b)
 
-  claim are_alike(a.verdict(wall_a, position_a, height), b.verdict(wall_b, position_b, height))
+  claim are_alike(
+    a.provisional_verdict(wall_a, position_a, height),
+    b.provisional_verdict(wall_b, position_b, height),
+  )
 
   one_wall_gives_the_same_verdict(a, b, wall_a, wall_b, position_a, position_b, height)
   prove every i, profile in a.profiles {
     is_inside(a, profile, position_a, height) == is_inside(b, b.profiles[i], position_b, height)
   } by {
     one_wall_gives_the_same_verdict(a, b, profile, b.profiles[i], position_a, position_b, height)
+  }
+}
+
+proof fn same_estimates_are_borne_out(
+  a: Survey,
+  b: Survey,
+  wall_a: Profile,
+  wall_b: Profile,
+  span_a: Span,
+  span_b: Span,
+) {
+  require is_same_shaft(a, b) and is_same_wall(a.axes, b.axes, wall_a, wall_b)
+  require is_same_basis(a.axes, b.axes, wall_a.wall.axis, :estimated(span_a), :estimated(span_b))
+
+  claim is_borne_out(a.profiles, wall_a, span_a.below, span_a.above, a.limits.shift)
+    == is_borne_out(b.profiles, wall_b, span_b.below, span_b.above, b.limits.shift)
+
+  prove every i, other in a.profiles {
+    every j, reading in other.readings {
+      if other.wall == wall_a.wall {
+        exact_difference(wall_a, span_a.below, span_a.above, other, reading) == exact_difference(
+          wall_b,
+          span_b.below,
+          span_b.above,
+          b.profiles[i],
+          b.profiles[i].readings[j],
+        )
+      }
+    }
+  }
+}
+
+pub proof fn directions_make_no_difference(
+  a: Survey,
+  b: Survey,
+  wall_a: Profile,
+  wall_b: Profile,
+  position_a: Point,
+  position_b: Point,
+  heights: [Length],
+  index: Size,
+) {
+  require is_same_shaft(a, b) and is_same_wall(a.axes, b.axes, wall_a, wall_b)
+  require is_same_point(a.axes, b.axes, position_a, position_b) and index < heights.size
+
+  claim are_alike(
+    a.brackets(wall_a, position_a, heights)[index].verdict,
+    b.brackets(wall_b, position_b, heights)[index].verdict,
+  )
+
+  height = heights[index]
+  provisional_verdicts_are_alike(a, b, wall_a, wall_b, position_a, position_b, height)
+  same_readings_are_used(a.axes, b.axes, wall_a, wall_b, a.limits, height)
+  if wall_a.look_up(height, a.limits) is :known(:estimated(span_a))
+      and wall_b.look_up(height, b.limits) is :known(:estimated(span_b)) {
+    same_estimates_are_borne_out(a, b, wall_a, wall_b, span_a, span_b)
   }
 }

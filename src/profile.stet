@@ -24,8 +24,16 @@ pub fn Limits.allows_shift(self, span: Span) -> Bool { span.shift() <= @shift }
 // The readings that give a wall's position at some height.
 pub type Basis = measured(Reading) | estimated(Span)
 
+// A reading from another plumb line, which is `difference` off an estimate's straight line.
+pub data Contradiction { plumb: Text, reading: Reading, difference: Mm }
+
 // Why a wall's position isn't known at some height.
-pub type Doubt = no_readings | below_lowest(Reading) | above_highest(Reading) | over_limit(Span)
+pub type Doubt =
+  | no_readings
+  | below_lowest(Reading)
+  | above_highest(Reading)
+  | over_limit(Span)
+  | contradicted(Contradiction)
 
 pub type Lookup = known(Basis) | unknown(Doubt)
 
@@ -58,7 +66,7 @@ pub spec fn is_sound(basis: Basis, profile: Profile, limits: Limits, height: Len
   }
 }
 
-// Whether this is a true reason to ask for another measurement at the height.
+// Whether the profile alone makes this a true reason to ask for another measurement at the height.
 pub spec fn is_justified(doubt: Doubt, profile: Profile, limits: Limits, height: Length) -> Bool {
   match doubt {
     :no_readings => profile.readings.is_empty()
@@ -68,6 +76,7 @@ pub spec fn is_justified(doubt: Doubt, profile: Profile, limits: Limits, height:
       and every other in profile.readings { other.height <= highest.height < height }
     :over_limit(span) => are_neighbors(profile, span.below, span.above, height)
       and not are_within(limits, span.below, span.above)
+    :contradicted(_) => false
   }
 }
 
@@ -76,6 +85,24 @@ pub spec fn is_known(profile: Profile, limits: Limits, height: Length) -> Bool {
   profile.readings.any(reading => reading.height == height) or any below in profile.readings {
     any above in profile.readings {
       are_neighbors(profile, below, above, height) and are_within(limits, below, above)
+    }
+  }
+}
+
+// A height has at most one pair of neighbors, and none if the wall was measured there.
+pub proof fn neighbors_are_the_basis(
+  profile: Profile,
+  limits: Limits,
+  height: Length,
+  basis: Basis,
+) {
+  require is_sound(basis, profile, limits, height)
+
+  claim every below in profile.readings {
+    every above in profile.readings {
+      if are_neighbors(profile, below, above, height) {
+        basis is :estimated(span) and span.below == below and span.above == above
+      }
     }
   }
 }

@@ -28,6 +28,8 @@ fn doubt_text(doubt: Doubt, limits: Limits) -> Text {
     :above_highest(highest) =>
       "the highest reading is at {highest.height} (landing {highest.landing})"
     :over_limit(span) => exceeded_limits(span, limits)
+    :contradicted(found) => "landing {found.reading.landing} (plumb line {found.plumb}) "
+      + "is {found.difference} off the estimate, which is over {limits.shift}"
   }
 }
 

@@ -1,11 +1,15 @@
 // What the whole survey says about a rail: a verdict for each bracket, and any clashes.
 part mirror
 
-import ./contradiction { is_borne_out }
+import ./contradiction { exact_difference, is_borne_out, is_worst, worst_contradiction }
 import ./fit { clear_between, denominator, exact_gap, fit_at, gap_at_landing, is_rounded }
-import ./profile { Basis, Doubt, Limits, Plumb, Profile, Reading, is_justified, is_known, is_sound }
+import ./profile {
+  Basis, Contradiction, Doubt, Limits, Plumb, Profile, Reading, Span, are_neighbors, is_justified,
+  is_known, is_sound, neighbors_are_the_basis,
+}
 import ./shaft { Axes, Axis, Length, Mm, Point, Wall }
 
+// The profiles are in the order that their plumb lines were declared.
 pub data Survey { axes: Axes, limits: Limits, profiles: List<Profile> }
 
 // A rail's brackets reach to `wall`, as it was measured from `plumb`.
@@ -78,8 +82,9 @@ fn Survey.verdict_against(self, profile: Profile, position: Point, height: Lengt
   }
 }
 
-// Judges a bracket that's fixed to `own_wall`, for a rail at the position.
-fn Survey.verdict(self, own_wall: Profile, position: Point, height: Length) -> Verdict {
+// Judges a bracket that's fixed to `own_wall`, for a rail at the position. An estimated reach
+// still has to be compared with the wall's other readings, which `brackets` does.
+fn Survey.provisional_verdict(self, own_wall: Profile, position: Point, height: Length) -> Verdict {
   claim if result is :reach(reach, basis) {
     is_sound(basis, own_wall, @limits, height)
       and is_rounded(
@@ -115,6 +120,71 @@ fn Survey.verdict(self, own_wall: Profile, position: Point, height: Length) -> V
   }
 
   verdict
+}
+
+// Whether the verdict is the provisional one, except that a reach from a contradicted estimate has
+// become a request that names the worst reading.
+spec fn is_final(
+  verdict: Verdict,
+  provisional: Verdict,
+  survey: Survey,
+  own_wall: Profile,
+) -> Bool {
+  if provisional is :reach(_, :estimated(span))
+      and not is_borne_out(survey.profiles, own_wall, span.below, span.above, survey.limits.shift) {
+    verdict is :measure(:contradicted(found))
+      and found.difference > survey.limits.shift
+      and is_worst(found, survey.profiles, own_wall, span)
+  } else {
+    verdict == provisional
+  }
+}
+
+fn Survey.brackets(self, own_wall: Profile, position: Point, heights: [Length]) -> List<Bracket> {
+  claim result.size == heights.size
+  claim every i, height in heights {
+    result[i].height == height
+      and is_final(
+        result[i].verdict,
+        @provisional_verdict(own_wall, position, height),
+        self,
+        own_wall,
+      )
+  }
+
+  // The heights rise, so keeping the last comparison means that each estimate is only compared
+  // once, however many brackets share it.
+  var compared: Span? = none, contradiction: Contradiction? = none
+  var brackets = List<Bracket>()
+  for at, height in heights {
+    invariant if compared is some(span) {
+      contradiction == worst_contradiction(@profiles, own_wall, span, @limits.shift)
+    }
+
+    invariant brackets.size == at and every i, bracket in brackets {
+      bracket.height == heights[i]
+        and is_final(
+          bracket.verdict,
+          @provisional_verdict(own_wall, position, heights[i]),
+          self,
+          own_wall,
+        )
+    }
+
+    var verdict = @provisional_verdict(own_wall, position, height)
+    if verdict is :reach(_, :estimated(span)) {
+      if compared != span {
+        contradiction = worst_contradiction(@profiles, own_wall, span, @limits.shift)
+        compared = span
+      }
+
+      if contradiction is some(found) { verdict = :measure(:contradicted(found)) }
+    }
+
+    brackets.push(Bracket { height, verdict })
+  }
+
+  brackets
 }
 
 // Whether the reading puts the position inside its wall.
@@ -197,10 +267,40 @@ pub proof fn no_clash_hides_between_landings(
   }
 }
 
-// Whether no reading puts the rail inside a wall, and its own wall is known at every bracket.
+// Whether the wall is known at the height, and no other reading contradicts an estimate there.
+spec fn is_settled(survey: Survey, own_wall: Profile, height: Length) -> Bool {
+  is_known(own_wall, survey.limits, height) and every below in own_wall.readings {
+    every above in own_wall.readings {
+      if are_neighbors(own_wall, below, above, height) {
+        is_borne_out(survey.profiles, own_wall, below, above, survey.limits.shift)
+      }
+    }
+  }
+}
+
+proof fn only_a_settled_wall_gives_a_reach(
+  survey: Survey,
+  own_wall: Profile,
+  position: Point,
+  height: Length,
+  verdict: Verdict,
+) {
+  spec provisional = survey.provisional_verdict(own_wall, position, height)
+
+  require is_final(verdict, provisional, survey, own_wall)
+
+  claim (verdict is :reach(_, _))
+    == (provisional is :reach(_, _) and is_settled(survey, own_wall, height))
+
+  if provisional is :reach(_, basis) {
+    neighbors_are_the_basis(own_wall, survey.limits, height, basis)
+  }
+}
+
+// Whether no reading puts the rail inside a wall, and its own wall is settled at every bracket.
 pub spec fn can_go_in(survey: Survey, rail: Rail) -> Bool {
   clears_every_reading(survey, rail.position) and every height in rail.bracket_heights {
-    is_known(survey.profile_of(rail.wall, rail.plumb), survey.limits, height)
+    is_settled(survey, survey.profile_of(rail.wall, rail.plumb), height)
   }
 }
 
@@ -208,8 +308,12 @@ pub fn Survey.assess(self, rail: Rail) -> Assessment {
   claim result.rail == rail and result.brackets.size == rail.bracket_heights.size
   claim every i, height in rail.bracket_heights {
     result.brackets[i].height == height
-      and result.brackets[i].verdict
-        == @verdict(@profile_of(rail.wall, rail.plumb), rail.position, height)
+      and is_final(
+        result.brackets[i].verdict,
+        @provisional_verdict(@profile_of(rail.wall, rail.plumb), rail.position, height),
+        self,
+        @profile_of(rail.wall, rail.plumb),
+      )
   }
 
   // No reach comes from an estimate that the sheet's own readings contradict.
@@ -236,9 +340,7 @@ pub fn Survey.assess(self, rail: Rail) -> Assessment {
   claim result.is_ready() == can_go_in(self, rail)
 
   own_wall = @profile_of(rail.wall, rail.plumb)
-  brackets = rail.bracket_heights.map(height => {
-    Bracket { height, verdict: @verdict(own_wall, rail.position, height) }
-  })
+  brackets = @brackets(own_wall, rail.position, rail.bracket_heights)
 
   prove if clears_every_reading(self, rail.position) {
     every height in rail.bracket_heights {
@@ -252,10 +354,49 @@ pub fn Survey.assess(self, rail: Rail) -> Assessment {
     }
   }
 
+  prove every i, height in rail.bracket_heights {
+    (brackets[i].verdict is :reach(_, _))
+      == (@provisional_verdict(own_wall, rail.position, height) is :reach(_, _)
+        and is_settled(self, own_wall, height))
+  } by {
+    only_a_settled_wall_gives_a_reach(self, own_wall, rail.position, height, brackets[i].verdict)
+  }
+
   Assessment { rail, brackets, landing_clashes: @landing_clashes(rail.position) }
 }
 
 // Whether the rail can go in as planned.
 pub fn Assessment.is_ready(self) -> Bool {
   @landing_clashes.is_empty() and @brackets.all(bracket => bracket.verdict is :reach(_, _))
+}
+
+// An estimated reach is never further than the shift limit from a gap that any plumb line measured
+// to the same wall at the bracket's own height.
+pub proof fn a_reach_fits_what_was_measured_there(
+  survey: Survey,
+  rail: Rail,
+  index: Size,
+  other: Profile,
+  reading: Reading,
+) {
+  require index < rail.bracket_heights.size and survey.profiles.has(other)
+  require other.wall == rail.wall and other.readings.has(reading)
+  require reading.height == rail.bracket_heights[index]
+
+  spec gap = gap_at_landing(survey.axes, other, rail.position, reading)
+  claim if survey.assess(rail).brackets[index].verdict is :reach(reach, :estimated(_)) {
+    -survey.limits.shift <= reach - gap <= survey.limits.shift
+  }
+
+  if survey.assess(rail).brackets[index].verdict is :reach(reach, :estimated(span)) {
+    own_wall = survey.profile_of(rail.wall, rail.plumb)
+    spacing = denominator(:estimated(span))
+    estimated = exact_gap(survey.axes, own_wall, rail.position, :estimated(span), reading.height)
+    measured = exact_gap(survey.axes, other, rail.position, :measured(reading), reading.height)
+    prove span.below.height < reading.height < span.above.height
+    prove is_rounded(:clear_by(reach), estimated, spacing)
+    prove exact_difference(own_wall, span.below, span.above, other, reading)
+      == (estimated - measured * spacing).abs()
+    prove (estimated - measured * spacing).abs() <= survey.limits.shift.units * spacing
+  }
 }

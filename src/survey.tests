@@ -24,7 +24,7 @@ fn survey_with(others: [Profile]) -> Survey {
 }
 
 fn Survey.judge(self, x: Length, height: Length) -> Verdict {
-  @verdict(@profile_of(:right, plumb_a), Point { x, y: 900 }, height)
+  @brackets(@profile_of(:right, plumb_a), Point { x, y: 900 }, [height])[0].verdict
 }
 
 test "a bracket gets a reach, a clash or a request for a measurement" {
