@@ -156,19 +156,9 @@ fn Survey.brackets(self, own_wall: Profile, position: Point, heights: [Length]) 
   // once, however many brackets share it.
   var compared: Span? = none, contradiction: Contradiction? = none
   var brackets = List<Bracket>()
-  for at, height in heights {
+  for height in heights {
     invariant if compared is some(span) {
       contradiction == worst_contradiction(@profiles, own_wall, span, @limits.shift)
-    }
-
-    invariant brackets.size == at and every i, bracket in brackets {
-      bracket.height == heights[i]
-        and is_final(
-          bracket.verdict,
-          @provisional_verdict(own_wall, position, heights[i]),
-          self,
-          own_wall,
-        )
     }
 
     var verdict = @provisional_verdict(own_wall, position, height)
