@@ -6,7 +6,6 @@
 - **Does an exceeded limit on one wall hold back brackets on another?** No. Only the wall that a bracket is fixed to has to be known at its height. The other walls are checked for a clash wherever they're known.
 - **How tall is a rail?** The sheet doesn't say, so it's taken to pass every landing, even above and below its brackets.
 - **Which reading counts when two plumb lines measure one wall?** The rail names the line that its reaches come from. A reading from any line can show a clash.
-- **Should another plumb line's reading hold back an estimate that it contradicts?** It doesn't. If the sample gains `landing mid at 2500` with `left -1400 from B`, that wall is 100.0 from rail car-left, but its bracket there still gets 168.3 from line A, with no warning. The alternative is MEASURE when two lines disagree by more than the shift limit, though they may be measuring different parts of the wall.
 - **Should a bracket get a reach between two landings where its rail clashes?** It does if the clash is with another wall, and that wall exceeds a limit between them. The clashes are still listed, and the run exits with 1. The alternative is to give no reaches for a rail that clashes anywhere.
 - **Should the report say where another wall couldn't be checked?** It only names walls with no readings at all. One that was measured at a single landing gets no warning, and the run can succeed. The alternative is to list the heights that weren't checked.
 - **Should a sheet have to say enough to catch slips that leave it well formed?** It doesn't. `brackets 2 500` is two brackets, and `2.5`, meant as meters, is 2.5 mm. A sheet that's cut short may lose brackets or rails, or read `7000` as `70`. A rail's position with the wrong sign just gets a very long reach. The alternatives are a unit on each number, a closing `end` line, and a limit on reach.
@@ -17,13 +16,17 @@
 3. A printed reach is the distance from the rail to the straight line between those readings, to the nearest 0.1 mm.
 4. A rail that's inside any measured wall, by however little, is reported as a clash, and a bracket there gets no dimension.
 5. Every bracket on my sheet is in the report, and the run succeeds only if each has a dimension and nothing clashes.
-6. Which way I call positive makes no difference to the dimensions.
+6. Which way I call positive makes no difference to the dimensions, or to which brackets get a reach.
+7. I never get an estimated reach where a reading of that wall, between the estimate's two landings, is further from its straight line than my shift limit.
+8. Comparing an estimate with other readings never hides a clash, and never changes a reach that's still given.
 
 ## Other rules
-- A spacing or shift that's exactly at its limit is allowed. A limit may be zero, but not negative.
-- A bracket at a landing's height uses that landing's reading, whatever the limits.
+- A spacing, a shift or a reading's difference from an estimate that's exactly at its limit is allowed. A limit may be zero, but not negative.
+- A bracket at a landing's height uses that landing's reading from its rail's plumb line, whatever the limits or other lines say.
 - A landing may leave out any reading. The limits then apply to the nearest landings that have it.
 - An estimate never mixes readings from two plumb lines.
+- A contradicted estimate's note names the reading with the greatest exact difference, which it rounds up to 0.1 mm. On a tie it names the lowest, and then the one whose plumb line is declared first.
+- A contradiction only takes away a reach. A contradicted estimate can still show a clash, and a MEASURE for any other reason keeps that reason.
 - A reach that's halfway between two tenths is rounded up. A clash's depth is always rounded up, so it's never 0.0.
 - A bracket whose own wall isn't known says MEASURE, even if another wall clashes there. That clash is still listed at its landing.
 - A rail that clashes somewhere still gets reaches for its brackets that are clear.

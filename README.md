@@ -47,7 +47,7 @@ Every number is in millimeters, with at most one decimal place, and within 10 km
 |-|-|
 | `positive x left` or `right`, `positive y front` or `back` | Which way is positive, for positions and readings alike. Both are required. |
 | `limit spacing LENGTH` | The greatest height between two readings that an estimate may span. Required. |
-| `limit shift LENGTH` | The most that the wall may move, in or out, between those readings. Required. |
+| `limit shift LENGTH` | The most that the wall may move, in or out, between those readings, and the most that another plumb line's reading of it may be off the estimate. Required. |
 | `plumb NAME x LENGTH y LENGTH` | Where a plumb line hangs, from any origin that you choose. |
 | `landing NAME at HEIGHT` | Begins the readings at one height. Up is positive. |
 | `WALL OFFSET from PLUMB` | The signed offset from the plumb line to the wall. With no sign, it's positive. |
@@ -75,6 +75,12 @@ A rail is treated as a point, so give the position of its back, where the bracke
       CLASH: the rail is 5.0 inside the right wall (plumb line B), measured at landing 2
 
     Brackets with a reach: 4 of 7. Brackets to measure: 2. Rails that clash: 1.
+
+An estimate is also compared with every reading of the same wall that another plumb line took between its two landings. If one is off the straight line by more than the shift limit, each bracket that would have had a reach from that estimate says MEASURE, and names the reading that's furthest off:
+
+      2500.0  MEASURE  take a reading here: landing mid (plumb line B) is 68.3 off the estimate, which is over 15.0
+
+Readings at the estimate's two end heights aren't compared, since two lines may face different parts of a wall that's out of square. So that reading holds nothing back once the rail's own line has one at landing mid too.
 
 To answer a MEASURE, add a `landing` at that height with the new reading. It needn't be a real floor, or have the other walls. If there's already a landing at that height, put the reading under it.
 
@@ -110,7 +116,9 @@ These are proved for every sheet.
 **Reaches and clashes**
 
 - Each of a rail's bracket heights gets its own verdict.
-- A bracket gets a reach only if its wall was measured at that height, or at the nearest heights below and above within both limits. It gets a request for a measurement, with a true reason, exactly when that isn't so.
+- A bracket gets a reach only if its wall was measured at that height, or at the nearest heights below and above within both limits. We call its wall known there. If it isn't, the bracket gets a request for a measurement, with a true reason.
+- No reach is estimated where a reading of that wall, between the estimate's two landings, is further from its straight line than the shift limit. So an estimated reach is within that limit of any gap that was measured to its wall at its height.
+- A bracket whose wall is known gets a request exactly when it would have had a reach from such an estimate. The request names the reading that's furthest off, the lowest if there's a tie, with its plumb line and its difference rounded up to 0.1 mm. The comparison changes no other verdict.
 - A reach is the exact distance to the straight line between those readings, rounded to the nearest 0.1 mm. It's never negative, and never outside the range of the two measured gaps.
 - A bracket whose wall is known gets a clash in place of a reach exactly when the rail is inside some wall that's known at that height, by however little. The clash names such a wall and its plumb line, the bracket's own if it can, and the depth rounded up to 0.1 mm.
 - A rail's clashes at landings are all the readings that put it inside a wall, and no others, each with its wall, plumb line, landing and exact depth. If it has none, no estimate between landings puts it inside one either.
@@ -119,16 +127,17 @@ These are proved for every sheet.
 **The run**
 
 - The command tries to print a report exactly when the sheet is accepted, and it's made from the verdicts of all that sheet's rails.
-- Once the report is written, the exit code is 0 if every bracket's wall is known and no reading puts any rail inside a wall, and 1 otherwise. A refused sheet gives 2, and a report that can't be written gives 3, unless a closed pipe ends the run first. Nothing else gives 0 or 1, apart from a request such as `--help`.
+- Once the report is written, the exit code is 0 if every bracket's wall is known, no reading contradicts a bracket's estimate and no reading puts any rail inside a wall, and 1 otherwise. A refused sheet gives 2, and a report that can't be written gives 3, unless a closed pipe ends the run first. Nothing else gives 0 or 1, apart from a request such as `--help`.
 - No sheet can make the command panic, by an overflow or in any other way. Running out of memory isn't covered.
 
-The proofs stop at the text on either side, and these are only tested:
+The proofs stop at the text on either side. These are only tested:
 
 - That a well-written line is accepted, and that a number such as `3.200` or `3,200` is refused.
 - That an unusual line ending can't join two lines, or hide one in a comment.
 - Printing a refusal, and the lines that it names for anything but a wrong sign.
 - Turning the verdicts into the report's rows, notes and summary.
+- That when two readings at one landing are equally far off an estimate, the note names the plumb line that's declared first.
 - That a whole sheet, rewritten with an axis reversed, gives the same dimensions.
 - The exit code for a wrong command line, or for a file that can't be read.
 
-The tests compare the command's report and exit code with a separate plain model, on generated shafts with up to four rails, of which none, some or all are in trouble. They also run a sheet of 20,000 landings. No rule relies on a check at run time.
+The tests compare the command's report and exit code with a separate plain model, on generated shafts with up to four rails, of which none, some or all are in trouble. They also run a sheet of 20,000 landings, and one where 400,000 brackets share an estimate with 200,000 other readings inside it. No rule relies on a check at run time.
