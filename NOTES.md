@@ -1,14 +1,7 @@
 # Notes
 
 ## Open questions about the spec
-- **Is a reading of zero acceptable?** It has no sign, and a plumb line that touches a wall isn't hanging freely. It's refused.
-- **Does a rail that just touches a wall clash?** It isn't inside the wall, so no. Its bracket gets a reach of 0.0.
-- **Does an exceeded limit on one wall hold back brackets on another?** No. Only the wall that a bracket is fixed to has to be known at its height. The other walls are checked for a clash wherever they're known.
-- **How tall is a rail?** The sheet doesn't say, so it's taken to pass every landing, even above and below its brackets.
-- **Which reading counts when two plumb lines measure one wall?** The rail names the line that its reaches come from. A reading from any line can show a clash.
-- **Should a bracket get a reach between two landings where its rail clashes?** It does if the clash is with another wall, and that wall exceeds a limit between them. The clashes are still listed, and the run exits with 1. The alternative is to give no reaches for a rail that clashes anywhere.
-- **Should the report say where another wall couldn't be checked?** It only names walls with no readings at all. One that was measured at a single landing gets no warning, and the run can succeed. The alternative is to list the heights that weren't checked.
-- **Should a sheet have to say enough to catch slips that leave it well formed?** It doesn't. `brackets 2 500` is two brackets, and `2.5`, meant as meters, is 2.5 mm. A sheet that's cut short may lose brackets or rails, or read `7000` as `70`. A rail's position with the wrong sign just gets a very long reach. The alternatives are a unit on each number, a closing `end` line, and a limit on reach.
+None.
 
 ## Rules that must always hold
 1. A reading whose sign puts a wall on the wrong side is refused with its line number. It's never flipped, and its sheet gives no dimensions.
@@ -21,6 +14,11 @@
 8. Comparing an estimate with other readings never hides a clash, and never changes a reach that's still given.
 
 ## Other rules
+- A reading of zero is refused.
+- A rail that just touches a wall doesn't clash. Its bracket gets a reach of 0.0.
+- An exceeded limit holds back only the brackets on its own wall. The other walls are checked for a clash wherever they're known.
+- A rail passes every landing, even above and below its brackets.
+- The rail names the plumb line that its reaches come from. A reading from any line can show a clash.
 - A spacing, a shift or a reading's difference from an estimate that's exactly at its limit is allowed. A limit may be zero, but not negative.
 - A bracket at a landing's height uses that landing's reading from its rail's plumb line, whatever the limits or other lines say.
 - A landing may leave out any reading. The limits then apply to the nearest landings that have it.
@@ -29,13 +27,14 @@
 - A contradiction only takes away a reach. A contradicted estimate can still show a clash, and a MEASURE for any other reason keeps that reason.
 - A reach that's halfway between two tenths is rounded up. A clash's depth is always rounded up, so it's never 0.0.
 - A bracket whose own wall isn't known says MEASURE, even if another wall clashes there. That clash is still listed at its landing.
-- A rail that clashes somewhere still gets reaches for its brackets that are clear.
+- A rail that clashes still gets reaches for its other brackets, even between two landings where it clashes with another wall that exceeds a limit there.
 - A bracket's row names one clash, with its own wall first. The lines under the table list every clashing reading.
-- The report names any wall that has no readings at all, since it couldn't be checked for clashes.
+- The report names only the walls that have no readings at all as unchecked for clashes. One that was measured at a single landing gets no warning.
 - Rails are reported in the sheet's order, and brackets from the bottom up.
 - Lines may come in any order, except that readings go under their landing and brackets under their rail.
 - A sheet is refused if it has no rail, has a rail with no brackets, or names a plumb line that it doesn't declare. Names and keywords are case-sensitive.
 - A sheet is refused if it repeats a direction, a limit, a name, a landing's height, a reading at one landing, or a bracket height on one rail.
+- A slip that leaves the sheet well formed is read as it stands, and README.md warns of that.
 - Problems come in three rounds: lines that can't be read, then lines that are out of place, then signs and everything else. A run lists all the problems of the first round that has any.
 - A sign is judged by the first direction that's declared for its axis. If there's none, only a reading of zero is listed as wrong.
 - Outside comments, a sheet has to be UTF-8 with no control characters but white space. A byte-order mark is accepted.

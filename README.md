@@ -56,6 +56,8 @@ Every number is in millimeters, with at most one decimal place, and within 10 km
 
 A rail is treated as a point, so give the position of its back, where the bracket meets it. Its width and any running clearance aren't checked. A wall is only checked for a clash at the heights where it was measured or may be estimated.
 
+**A slip that leaves the sheet well formed is read as it stands, with no warning.** `brackets 2 500` is two brackets, and `2.5`, meant as meters, is 2.5 mm. A sheet that's cut short may lose brackets or rails, or read `7000` as `70`. A rail's position with the wrong sign may just get a very long reach. So check the report's rails, heights and reaches against your drawings before you order.
+
 ## The report
 
     Lengths are in mm. Limits for an estimate: landing spacing 4000.0, wall shift 15.0.
