@@ -8,10 +8,12 @@ None.
 2. A bracket gets no dimension from a guess: its wall was measured at its height, or just below and just above it within both limits. Otherwise I'm asked for another measurement.
 3. A printed reach is the distance from the rail to the straight line between those readings, to the nearest 0.1 mm.
 4. A rail that's inside any measured wall, by however little, is reported as a clash, and a bracket there gets no dimension.
-5. Every bracket on my sheet is in the report, and the run succeeds only if each has a dimension and nothing clashes.
-6. Which way I call positive makes no difference to the dimensions, or to which brackets get a reach.
+5. Every bracket on my sheet is in the report, and the run succeeds only if each has a dimension, none says NO FIT and nothing clashes.
+6. Which way I call positive makes no difference to the dimensions, to which brackets get a reach, or to any type, order or advice.
 7. I never get an estimated reach where a reading of that wall, between the estimate's two landings, is further from its straight line than my shift limit.
 8. Comparing an estimate with other readings never hides a clash, and never changes a reach that's still given.
+9. A bracket only gets a type that its rail allows and that covers its reach. The order and the brackets left out add up to all my brackets.
+10. Unless an axis says "No move", making the advised moves, by any amounts in their ranges, leaves no clash and no NO FIT.
 
 ## Other rules
 - A reading of zero is refused.
@@ -30,10 +32,15 @@ None.
 - A rail that clashes still gets reaches for its other brackets, even between two landings where it clashes with another wall that exceeds a limit there.
 - A bracket's row names one clash, with its own wall first. The lines under the table list every clashing reading.
 - The report names only the walls that have no readings at all as unchecked for clashes. One that was measured at a single landing gets no warning.
+- A type may cover a single reach, or begin at 0. A `use` line needs at least one name, and the order of its names makes no difference.
+- Types are matched with the printed reach, both for the tables and after a move. Clashes are judged exactly.
+- A move ignores a CLASH bracket whose estimate is contradicted, since it would say MEASURE once the rail is clear.
+- Every rail has to clear an axis's two walls after a move, whichever wall it's fixed to. A wall with no readings never ends a move.
+- An axis gets its advice even if the other says "No move".
 - Rails are reported in the sheet's order, and brackets from the bottom up.
-- Lines may come in any order, except that readings go under their landing and brackets under their rail.
-- A sheet is refused if it has no rail, has a rail with no brackets, or names a plumb line that it doesn't declare. Names and keywords are case-sensitive.
-- A sheet is refused if it repeats a direction, a limit, a name, a landing's height, a reading at one landing, or a bracket height on one rail.
+- Lines may come in any order, except that readings go under their landing, and `brackets` and `use` under their rail. A `type` line among them doesn't end that landing or rail.
+- A sheet is refused if it has no rail, has a rail with no brackets, or names a plumb line or a type that it doesn't declare. So `use` is refused on a sheet with no types. Names and keywords are case-sensitive.
+- A sheet is refused if it repeats a direction, a limit, a name, a landing's height, a reading at one landing, or a bracket height or a `use` name on one rail.
 - A slip that leaves the sheet well formed is read as it stands, and README.md warns of that.
 - Problems come in three rounds: lines that can't be read, then lines that are out of place, then signs and everything else. A run lists all the problems of the first round that has any.
 - A sign is judged by the first direction that's declared for its axis. If there's none, only a reading of zero is listed as wrong.
