@@ -177,11 +177,13 @@ pub spec fn repeats_nothing(draft: Draft) -> Bool {
   draft.positives.all_distinct(each => each.value.axis)
     and draft.limits.all_distinct(each => each.value.kind)
     and draft.plumbs.all_distinct(each => each.value.name)
+    and draft.types.all_distinct(each => each.value.name)
     and draft.landings.all_distinct(each => each.value.name)
     and draft.landings.all_distinct(each => each.value.height)
     and draft.rails.all_distinct(each => each.value.heading.name)
     and repeats_no_reading(draft.landings)
     and draft.rails.all(rail => rail.value.bracket_heights.all_distinct(each => each.value))
+    and draft.rails.all(rail => rail.value.type_names.all_distinct(each => each.value))
 }
 
 fn repetitions(draft: Draft) -> List<Problem> {
@@ -190,6 +192,7 @@ fn repetitions(draft: Draft) -> List<Problem> {
   repeats(draft.positives, wall => wall.axis, wall => "the positive direction of {wall.axis}")
     + repeats(draft.limits, limit => limit.kind, limit => "the {limit.kind} limit")
     + repeats(draft.plumbs, plumb => plumb.name, plumb => "plumb line {plumb.name}")
+    + repeats(draft.types, each => each.name, each => "type {each.name}")
     + repeats(draft.landings, landing => landing.name, landing => "landing {landing.name}")
     + repeats(draft.landings, landing => landing.height, landing => "a landing at {landing.height}")
     + repeats(draft.rails, rail => rail.heading.name, rail => "rail {rail.heading.name}")
@@ -206,6 +209,9 @@ fn repetitions(draft: Draft) -> List<Problem> {
         height => height,
         height => "this rail's bracket at {height}",
       )
+    })
+    + draft.rails.flat_map(rail => {
+      repeats(rail.value.type_names, name => name, name => "this rail's use of {name}")
     })
 }
 
@@ -236,9 +242,33 @@ fn unknown_plumbs(draft: Draft) -> List<Problem> {
     + draft.rails.filter_map(each => unknown_plumb(draft, each.value.heading.plumb, each.line))
 }
 
+pub spec fn declares_every_type(draft: Draft) -> Bool {
+  every rail in draft.rails {
+    every name in rail.value.type_names {
+      any declared in draft.types { declared.value.name == name.value }
+    }
+  }
+}
+
+fn unknown_type(draft: Draft, name: Str, line: Int) -> Problem? {
+  if draft.types.any(each => each.value.name == name) { return none }
+  Problem { line, message: "the sheet has no type named {name}" }
+}
+
+fn unknown_types(draft: Draft) -> List<Problem> {
+  claim result.is_empty() == declares_every_type(draft)
+
+  draft.rails.flat_map(rail => {
+    rail.value.type_names.filter_map(each => unknown_type(draft, each.value, each.line))
+  })
+}
+
 // Whether nothing is wrong with the draft, apart perhaps from its signs.
 pub spec fn is_well_formed(draft: Draft) -> Bool {
-  omits_nothing(draft) and repeats_nothing(draft) and declares_every_plumb(draft)
+  omits_nothing(draft)
+    and repeats_nothing(draft)
+    and declares_every_plumb(draft)
+    and declares_every_type(draft)
 }
 
 pub spec fn is_acceptable(draft: Draft) -> Bool {
@@ -258,8 +288,11 @@ pub fn problems_of(draft: Draft) -> List<Problem> {
 
   claim result.is_empty() == is_acceptable(draft)
 
-  var problems =
-    omissions(draft) + repetitions(draft) + unknown_plumbs(draft) + sign_problems(draft)
+  var problems = omissions(draft)
+    + repetitions(draft)
+    + unknown_plumbs(draft)
+    + unknown_types(draft)
+    + sign_problems(draft)
   problems.sort_by(problem => problem.line else 0)
   problems
 }

@@ -108,3 +108,29 @@ test "a plumb line has to be declared, and problems come in line order" {
       "11: the sheet has no plumb line named B",
     ]
 }
+
+test "a type is declared once, and a rail uses only declared types, once each" {
+  expect complaints_after([
+    "type S from 1 to 2",
+    "type S from 3 to 4",
+    "rail r x 0 y 0 wall left from A",
+    "brackets 1",
+    "use S m M",
+    "use S",
+    "type M from 1 to 2",
+    "rail q x 0 y 0 wall left from A",
+    "brackets 1",
+    "use S M M",
+  ])
+    == [
+      "10: type S is already given on line 9",
+      "13: the sheet has no type named m",
+      "14: this rail's use of S is already given on line 13",
+      "18: this rail's use of M is already given on line 18",
+    ]
+}
+
+test "`use` is refused on a sheet with no types" {
+  expect complaints_after(["rail r x 0 y 0 wall left from A", "brackets 1", "use S"])
+    == ["11: the sheet has no type named S"]
+}

@@ -1,17 +1,24 @@
-// Sorts a sheet's statements by kind, with readings under their landings and brackets under their
-// rails.
+// Sorts a sheet's statements by kind, with readings under their landings and brackets and `use`
+// names under their rails.
+import ./catalog { BracketType }
 import ./profile { Plumb }
 import ./shaft { Length, Wall }
 import ./syntax { Limit, Numbered, Problem, RailHeading, Refusal, Statement, WallReading }
 
 pub data Landing { name: Text, height: Length, readings: List<Numbered<WallReading>> = [] }
-pub data RailPlan { heading: RailHeading, bracket_heights: List<Numbered<Length>> = [] }
+
+pub data RailPlan {
+  heading: RailHeading,
+  bracket_heights: List<Numbered<Length>> = [],
+  type_names: List<Numbered<Text>> = [],
+}
 
 // A sheet as it was written, which may still contradict itself.
 pub data Draft {
   positives: List<Numbered<Wall>> = [],
   limits: List<Numbered<Limit>> = [],
   plumbs: List<Numbered<Plumb>> = [],
+  types: List<Numbered<BracketType>> = [],
   landings: List<Numbered<Landing>> = [],
   rails: List<Numbered<RailPlan>> = [],
 }
@@ -27,7 +34,7 @@ spec fn are_in_place(statements: [Numbered<Statement>]) -> Bool {
   every at, statement in statements {
     match statement.value {
       :reading(_) => last_heading(statements[..at]) is some(:landing(_, _))
-      :brackets(_) => last_heading(statements[..at]) is some(:rail(_))
+      :brackets(_) | :use(_) => last_heading(statements[..at]) is some(:rail(_))
       else => true
     }
   }
@@ -75,7 +82,28 @@ spec fn filed_brackets(rails: [Numbered<RailPlan>]) -> [(RailHeading, Length)] {
   rails.flat_map(rail => brackets_under(rail.value))
 }
 
-// Whether the draft has the same statements in the same order, apart from readings and brackets.
+// Each name on a `use` line, with the rail above it.
+spec fn written_names(statements: [Numbered<Statement>]) -> [(RailHeading, Text)] {
+  last = statements.last() else return []
+  above = statements[..statements.size - 1]
+  if last.value is :use(names) and last_heading(above) is some(:rail(heading)) {
+    written_names(above) + names.map(name => (heading, name))
+  } else {
+    written_names(above)
+  }
+}
+
+spec fn names_under(rail: RailPlan) -> [(RailHeading, Text)] {
+  rail.type_names.map(name => (rail.heading, name.value))
+}
+
+spec fn filed_names(rails: [Numbered<RailPlan>]) -> [(RailHeading, Text)] {
+  opaque
+  rails.flat_map(rail => names_under(rail.value))
+}
+
+// Whether the draft has the same statements in the same order, apart from those that go under
+// another.
 spec fn has_same_declarations(statements: [Numbered<Statement>], draft: Draft) -> Bool {
   written = statements.map(each => each.value)
   draft.positives.map(each => Statement.positive(each.value))
@@ -84,6 +112,8 @@ spec fn has_same_declarations(statements: [Numbered<Statement>], draft: Draft) -
       == written.filter(each => each is :limit(_))
     and draft.plumbs.map(each => Statement.plumb(each.value))
       == written.filter(each => each is :plumb(_))
+    and draft.types.map(each => Statement.bracket_type(each.value))
+      == written.filter(each => each is :bracket_type(_))
     and draft.landings.map(each => Statement.landing(each.value.name, each.value.height))
       == written.filter(each => each is :landing(_, _))
     and draft.rails.map(each => Statement.rail(each.value.heading))
@@ -100,6 +130,10 @@ proof fn filed_in_order(landings: [Numbered<Landing>], rails: [Numbered<RailPlan
   claim if rails.last() is some(last) {
     filed_brackets(rails) == filed_brackets(rails[..rails.size - 1]) + brackets_under(last.value)
   }
+
+  claim if rails.last() is some(last) {
+    filed_names(rails) == filed_names(rails[..rails.size - 1]) + names_under(last.value)
+  }
 }
 
 // Which heading came last. A reading below a rail is refused, since its landing would be a guess.
@@ -113,6 +147,7 @@ pub fn gather(statements: [Numbered<Statement>]) -> Draft {
   }
 
   claim if succeeds { filed_brackets(result.rails) == written_brackets(statements) }
+  claim if succeeds { filed_names(result.rails) == written_names(statements) }
 
   var draft = Draft {}, section = Section.preamble, problems = List<Problem>()
   for at, statement in statements {
@@ -130,6 +165,7 @@ pub fn gather(statements: [Numbered<Statement>]) -> Draft {
     invariant has_same_declarations(statements[..at], draft)
     invariant filed_readings(draft.landings) == written_readings(statements[..at])
     invariant filed_brackets(draft.rails) == written_brackets(statements[..at])
+    invariant filed_names(draft.rails) == written_names(statements[..at])
 
     spec before = draft
     line = statement.line
@@ -137,6 +173,7 @@ pub fn gather(statements: [Numbered<Statement>]) -> Draft {
       :positive(wall) => draft.positives.push(Numbered { line, value: wall })
       :limit(limit) => draft.limits.push(Numbered { line, value: limit })
       :plumb(plumb) => draft.plumbs.push(Numbered { line, value: plumb })
+      :bracket_type(declared) => draft.types.push(Numbered { line, value: declared })
       :landing(name, height) => {
         draft.landings.push(Numbered { line, value: Landing { name, height } })
         section = :landing
@@ -154,6 +191,11 @@ pub fn gather(statements: [Numbered<Statement>]) -> Draft {
         rail.value.bracket_heights.append(heights.map(value => Numbered { line, value }))
       } else {
         problems.push(Problem { line, message: "brackets have to be listed under their rail" })
+      }
+      :use(names) => if section == :rail and edit draft.rails.last() is some(rail) {
+        rail.value.type_names.append(names.map(value => Numbered { line, value }))
+      } else {
+        problems.push(Problem { line, message: "'use' has to be listed under its rail" })
       }
     }
 

@@ -40,3 +40,25 @@ test "a reading or a bracket that's out of place is refused" {
 
   expect false
 }
+
+test "a type may go anywhere, and a rail's `use` may take several lines" {
+  draft = draft_of([
+    "landing G at 0",
+    "type S from 1 to 2",
+    "left -1 from A",
+    rail_line,
+    "use S M",
+    "type M from 2 to 3",
+    "brackets 1",
+    "use L",
+    rail_line,
+  ])
+  expect draft.types.map(each => each.line) == [2, 6]
+  expect draft.rails.map(rail => rail.value.type_names.map(name => name.line)) == [[5, 5, 8], []]
+}
+
+test "a `use` that's out of place is refused" {
+  expect draft_of(["use S", rail_line, "landing G at 0", "use S"]) fails Refusal {
+    problems: [Problem { line: 1, .. }, Problem { line: 4, .. }],
+  }
+}

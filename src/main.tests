@@ -317,6 +317,29 @@ test "a contradiction leaves a clash or another request as it is" with scenarios
   expect_report(sheet, 1, report)
 }
 
+test "an undeclared type, or one whose ends are swapped, is refused at its line" with scenarios {
+  (ending, complaint) = each(
+    ("  use S m\ntype S from 60 to 120\ntype M from 100 to 160", "the sheet has no type named m"),
+    ("type S from 120 to 60", "a type's first length can't be above its second"),
+  )
+  sheet = """
+    positive x right
+    positive y back
+    limit spacing 4000
+    limit shift 15
+    plumb A x 0 y 0
+    landing G at 0
+      left -1000 from A
+    rail car x -900 y 0 wall left from A
+      brackets 0
+    {ending}
+    """
+  with_tool(() => {
+    expect run_command("-", input: sheet)
+      == CommandResult { exit_code: 2, stderr: "shaft-survey: line 10: {complaint}\n" }
+  })
+}
+
 // The rest compares the command with a plain model, on generated shafts. The model works in whole
 // tenths of a millimeter, with right and back positive, and its numbers are small so that they
 // often land exactly on a landing, a limit or a wall.

@@ -1,4 +1,5 @@
 // Turns a sheet's text into a survey and its rails, or refuses it.
+import ./catalog { BracketType }
 import ./checks {
   declared_axes, declared_limit, declared_plumb, is_acceptable, is_well_formed,
   lists_each_wrong_sign, problems_of, repeats_no_reading,
@@ -9,7 +10,7 @@ import ./shaft { Wall, wall_ahead }
 import ./survey { Rail, Survey, can_go_in }
 import ./syntax { Numbered, Refusal, WallReading }
 
-pub data Sheet { survey: Survey, rails: List<Rail> }
+pub data Sheet { survey: Survey, rails: List<Rail>, types: List<BracketType> }
 
 // Whether the reading, filed under the profile, says just what the sheet's line does.
 spec fn is_copy(
@@ -159,12 +160,21 @@ fn profiles_of(draft: Draft) -> List<Profile> {
   profiles
 }
 
+// A rail with no `use` may use any type.
+fn allowed_types(draft: Draft, plan: RailPlan) -> List<BracketType> {
+  names = plan.type_names
+  draft.types
+    .map(each => each.value)
+    .filter(each => names.is_empty() or names.any(name => name.value == each.name))
+}
+
 spec fn is_same_rail(draft: Draft, plan: RailPlan, rail: Rail) -> Bool {
   rail.name == plan.heading.name
     and rail.position == plan.heading.position
     and rail.wall == plan.heading.wall
     and rail.plumb.name == plan.heading.plumb
     and draft.plumbs.any(plumb => plumb.value == rail.plumb)
+    and rail.types == allowed_types(draft, plan)
     and is_permutation(rail.bracket_heights, plan.bracket_heights.map(height => height.value))
     and every i in 1..rail.bracket_heights.size {
       rail.bracket_heights[i - 1] <= rail.bracket_heights[i]
@@ -182,6 +192,7 @@ fn rail_of(draft: Draft, plan: RailPlan) -> Rail {
     wall: heading.wall,
     plumb: declared_plumb(draft, heading.plumb) else panic("an unknown plumb line is refused"),
     bracket_heights: plan.bracket_heights.map(height => height.value).sorted(),
+    types: allowed_types(draft, plan),
   }
 }
 
@@ -201,6 +212,7 @@ spec fn is_faithful(draft: Draft, sheet: Sheet) -> Bool {
   )
     and has_same_limits(draft, sheet.survey.limits)
     and has_same_readings(draft, sheet.survey.profiles)
+    and sheet.types == draft.types.map(each => each.value)
     and sheet.rails.size == draft.rails.size
     and every i, plan in draft.rails { is_same_rail(draft, plan.value, sheet.rails[i]) }
 }
@@ -230,6 +242,7 @@ fn validate(draft: Draft) -> Sheet {
   Sheet {
     survey: Survey { axes, limits, profiles: profiles_of(draft) },
     rails: draft.rails.map(rail => rail_of(draft, rail.value)),
+    types: draft.types.map(each => each.value),
   }
 }
 

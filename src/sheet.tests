@@ -58,3 +58,18 @@ test "one wrong sign refuses the whole sheet, even on a wall that no rail uses" 
     problems: [syntax.Problem { line: 5, .. }],
   }
 }
+
+test "a rail gets the types that it uses, or else all of them, in their declared order" {
+  sheet = read_sheet("""
+    type S from 1 to 2
+    type M from 2 to 3
+    rail weight x 0 y 0 wall left from A
+      use L
+      brackets 0
+      use S
+    {jumbled}
+    type L from 3 to 4
+    """)
+  expect sheet.rails.map(rail => rail.types.map(each => each.name)) == [["S", "L"], ["S", "M", "L"]]
+  expect sheet.types == sheet.rails[1].types
+}

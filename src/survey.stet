@@ -1,6 +1,7 @@
 // What the whole survey says about a rail: a verdict for each bracket, and any clashes.
 part mirror
 
+import ./catalog { BracketType }
 import ./contradiction { exact_difference, is_borne_out, is_worst, worst_contradiction }
 import ./fit { clear_between, denominator, exact_gap, fit_at, gap_at_landing, is_rounded }
 import ./profile {
@@ -12,13 +13,15 @@ import ./shaft { Axes, Axis, Length, Mm, Point, Wall }
 // The profiles are in the order that their plumb lines were declared.
 pub data Survey { axes: Axes, limits: Limits, profiles: List<Profile> }
 
-// A rail's brackets reach to `wall`, as it was measured from `plumb`.
+// A rail's brackets reach to `wall`, as it was measured from `plumb`. Its `types` are those that it
+// allows, in the order that they were declared, so it has none only if the sheet has none.
 pub data Rail {
   name: Text,
   position: Point,
   wall: Wall,
   plumb: Plumb,
   bracket_heights: List<Length>,
+  types: List<BracketType> = [],
 }
 
 // A rail is `depth` inside a wall, according to readings from the plumb line.

@@ -1,4 +1,5 @@
 // Reads each line of a sheet as a statement, without comparing it with the other lines.
+import ./catalog { BracketType }
 import ./profile { Plumb }
 import ./shaft { Axis, Length, Mm, Point, Wall, max_length }
 
@@ -23,6 +24,8 @@ pub type Statement =
   | reading(WallReading)
   | rail(RailHeading)
   | brackets(List<Length>)
+  | bracket_type(BracketType)
+  | use(List<Text>)
 
 const byte_order_mark = "\u{feff}"
 
@@ -39,6 +42,8 @@ table usage(keyword: Str) -> Str? {
   "left" or "right" or "front" or "back" => "'WALL OFFSET from PLUMB'"
   "rail"                                 => "'rail NAME x LENGTH y LENGTH wall WALL from PLUMB'"
   "brackets"                             => "'brackets HEIGHT HEIGHT ...'"
+  "type"                                 => "'type NAME from LENGTH to LENGTH'"
+  "use"                                  => "'use NAME NAME ...'"
   else                                   => none
 }
 
@@ -81,6 +86,17 @@ fn parse_wall(word: Str) -> Wall {
   Wall.from_name(word) else fail BadLine { message: "'{word}' isn't left, right, front or back" }
 }
 
+fn parse_type(name: Str, from: Str, to: Str) -> BracketType {
+  shortest = parse_length(from)
+  longest = parse_length(to)
+  if shortest < 0 or longest < 0 { fail BadLine { message: "a type's reach can't be negative" } }
+  if shortest > longest {
+    fail BadLine { message: "a type's first length can't be above its second" }
+  }
+
+  BracketType { name, shortest, longest }
+}
+
 // Whether the words are how README.md says to write the statement.
 spec fn says(words: [Str], statement: Statement) -> Bool {
   match statement {
@@ -107,6 +123,13 @@ spec fn says(words: [Str], statement: Statement) -> Bool {
     :brackets(heights) => words is ["brackets", ..]
       and words.size == heights.size + 1
       and every i, height in heights { spells(words[i + 1], height) }
+    :bracket_type(declared) => words is ["type", name, "from", shortest, "to", longest]
+      and name == declared.name
+      and spells(shortest, declared.shortest)
+      and spells(longest, declared.longest)
+    :use(names) => words is ["use", ..]
+      and words.size == names.size + 1
+      and every i, name in names { words[i + 1] == name }
   }
 }
 
@@ -132,6 +155,8 @@ fn parse_words(words: [Str]) -> Statement? {
       :rail(RailHeading { name, position: parse_point(x, y), wall: parse_wall(wall), plumb })
     }
     ["brackets", _, ..] => :brackets(words[1..].map(word => parse_length(word)))
+    ["type", name, "from", from, "to", to] => :bracket_type(parse_type(name, from, to))
+    ["use", _, ..] => :use(words[1..].map(word => copy word))
     [wall, offset, "from", plumb] => {
       :reading(WallReading { wall: try Wall.from_name(wall), offset: parse_length(offset), plumb })
     }
@@ -166,7 +191,7 @@ fn parse_line(line: [u8]) -> Statement? {
   if parse_words(words) is some(statement) { return statement }
   if usage(keyword) is some(form) { fail BadLine { message: "expected {form}" } }
   fail BadLine {
-    message: "'{keyword}' isn't positive, limit, plumb, landing, rail, brackets or a wall",
+    message: "'{keyword}' isn't positive, limit, plumb, landing, rail, brackets, type, use or a wall",
   }
 }
 

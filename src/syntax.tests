@@ -17,6 +17,22 @@ test "each kind of statement is read" {
   expect parse_line("brackets 500 -20") == :brackets([500, -20])
 }
 
+test "a type and the names that a rail may use are read" {
+  expect parse_line("type S from 0 to +90.5")
+    == :bracket_type(BracketType { name: "S", shortest: 0, longest: 90.5 })
+  expect parse_line("type fixed from 75 to 75") is some(:bracket_type(_))
+  expect parse_line("use S M") == :use(["S", "M"])
+  expect parse_line("use 5 from A") == :use(["5", "from", "A"])  // This is shaped like a reading.
+}
+
+test "a type with a negative end, or with its ends swapped, can't be read" {
+  expect complaint("type S from {each("-0.1 to 5", "5 to -1", "-2 to -1")}")
+    == "a type's reach can't be negative"
+  expect complaint("type S from 60.1 to 60") == "a type's first length can't be above its second"
+  expect complaint("type S from 60") == "expected 'type NAME from LENGTH to LENGTH'"
+  expect complaint("use") == "expected 'use NAME NAME ...'"
+}
+
 test "a length keeps its sign and its value" (length: Length) {
   expect parse_length("{length}") == length
   if length >= 0 { expect parse_length("+{length}") == length }
@@ -47,7 +63,7 @@ test "a line with the wrong shape is told the right one" {
   expect complaint("limit shift -1") == "a limit can't be negative"
   expect complaint("rail r x 1 y 2 wall top from A") == "'top' isn't left, right, front or back"
   expect complaint("rear 5 from A")
-    == "'rear' isn't positive, limit, plumb, landing, rail, brackets or a wall"
+    == "'rear' isn't positive, limit, plumb, landing, rail, brackets, type, use or a wall"
 }
 
 test "only a comment may have bytes that can't be printed" {
