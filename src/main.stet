@@ -8,7 +8,7 @@ import io
 import system
 import ./report
 import ./sheet { read_sheet }
-import ./survey { can_go_in }
+import ./survey { can_go_in, covers_every_reach }
 import ./syntax { Refusal }
 
 const exit_ready: u8 = 0
@@ -18,8 +18,9 @@ const exit_output_lost: u8 = 3
 
 // Checks an elevator shaft survey sheet, and prints how far each rail bracket has to reach.
 //
-// Exits with 0 if every bracket has a reach, 1 if a rail clashes or a measurement is needed, 2 if
-// the sheet is refused or can't be read, and 3 if the report can't be written.
+// Exits with 0 if every bracket has a reach, 1 if a rail clashes, a measurement is needed or no
+// type fits a bracket, 2 if the sheet is refused or can't be read, and 3 if the report can't be
+// written.
 data Options {
   sheet: cli.FileOrDash,  // the survey sheet, or - for standard input
 }
@@ -40,7 +41,10 @@ fn main() -> u8 {
   claim if read_sheet failed _ { result == 2 }
   claim if io.with_stdout failed _ { result == 3 }
   claim not (io.with_stdout returned _) or any read_sheet(_) returned accepted {
-    result == if accepted.rails.all(rail => can_go_in(accepted.survey, rail)) { 0 } else { 1 }
+    all_go_in = accepted.rails.all(rail => can_go_in(accepted.survey, rail))
+    all_have_types = accepted.types.is_empty()
+      or accepted.rails.all(rail => covers_every_reach(accepted.survey.assess(rail)))
+    result == if all_go_in and all_have_types { 0 } else { 1 }
   }
 
   // The run can't end early: each step leads to the next, unless it fails or is asked for --help.
@@ -82,7 +86,7 @@ fn main() -> u8 {
     return exit_output_lost
   }
 
-  if assessments.all(assessment => assessment.is_ready()) {
+  if assessments.all(assessment => assessment.is_ready() and not assessment.has_misfit()) {
     exit_ready
   } else {
     exit_needs_attention

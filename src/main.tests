@@ -340,6 +340,23 @@ test "an undeclared type, or one whose ends are swapped, is refused at its line"
   })
 }
 
+test "a bracket that none of its rail's types covers fails the run" with scenarios {
+  (readings, _) = sample_bytes.cut_bytes("rail ")
+  (allowed, row, exit_code) =
+    each(("", "162.0  M  ", u8(0)), ("use S M", "162.0  M  ", 0), ("use S", "162.0  NO FIT", 1))
+  rail = """
+    type S from 60 to 161.9
+    type M from 162 to 200
+    rail car x -850 y 700 wall left from A
+      brackets 0
+      {allowed}
+    """
+  with_tool(() => {
+    result = run_command("-", input: readings.utf8_lossy() + rail)
+    expect result.exit_code == exit_code and result.stdout.contains(row)
+  })
+}
+
 // The rest compares the command with a plain model, on generated shafts. The model works in whole
 // tenths of a millimeter, with right and back positive, and its numbers are small so that they
 // often land exactly on a landing, a limit or a wall.

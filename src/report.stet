@@ -2,7 +2,7 @@
 import unicode
 import ./profile { Basis, Doubt, Limits, Span }
 import ./shaft { Wall }
-import ./survey { Assessment, Bracket, Clash, Survey }
+import ./survey { Assessment, Bracket, Clash, Rail, Survey }
 
 fn basis_text(basis: Basis) -> Text {
   match basis {
@@ -37,19 +37,34 @@ fn clash_text(clash: Clash) -> Text {
   "{clash.depth} inside the {clash.wall} wall (plumb line {clash.plumb}), {basis_text(clash.basis)}"
 }
 
-fn bracket_row(bracket: Bracket, limits: Limits) -> List<Text> {
+// A sheet with no types has no column for them.
+fn table_row(
+  rail: Rail,
+  take height: Text,
+  take reach: Text,
+  kind: Str,
+  take notes: Text,
+) -> List<Text> {
+  if rail.types.is_empty() { [height, reach, notes] } else { [height, reach, kind, notes] }
+}
+
+fn bracket_row(rail: Rail, bracket: Bracket, limits: Limits) -> List<Text> {
   height = "{bracket.height}"
   match bracket.verdict {
-    :reach(reach, basis) => [height, "{reach}", basis_text(basis)]
-    :clash(clash) => [height, "CLASH", clash_text(clash)]
-    :measure(doubt) => [height, "MEASURE", "take a reading here: {doubt_text(doubt, limits)}"]
+    :reach(reach, basis) => {
+      kind = if rail.type_for(bracket) is some(chosen) { chosen.name[..] } else { "NO FIT" }
+      table_row(rail, height, "{reach}", kind, basis_text(basis))
+    }
+    :clash(clash) => table_row(rail, height, "CLASH", "", clash_text(clash))
+    :measure(doubt) =>
+      table_row(rail, height, "MEASURE", "", "take a reading here: {doubt_text(doubt, limits)}")
   }
 }
 
 fn rail_section(assessment: Assessment, limits: Limits) -> Text {
   rail = assessment.rail
-  var rows: List<List<Text>> = [["Height", "Reach", "Notes"]]
-  for bracket in assessment.brackets { rows.push(bracket_row(bracket, limits)) }
+  var rows: List<List<Text>> = [table_row(rail, "Height", "Reach", "Type", "Notes")]
+  for bracket in assessment.brackets { rows.push(bracket_row(rail, bracket, limits)) }
 
   var section = "Rail {rail.name} at x {rail.position.x}, y {rail.position.y}, "
     + "fixed to the {rail.wall} wall (plumb line {rail.plumb.name})\n"

@@ -69,3 +69,19 @@ test "clashes are shown at brackets and at landings" {
 
     """
 }
+
+test "a sheet with types gets a column for them, which is blank where there's no reach" {
+  rails = """
+    type S from 4 to 20
+    type longer-arm from 10 to 30
+    rail car x 495 y 0 wall right from A
+      brackets 0 600 2400 4000
+    """
+  expect report_for(rails).lines()[3..8] == [
+    "  Height    Reach  Type    Notes",
+    "     0.0      5.0  S       measured at landing G",
+    "   600.0      3.0  NO FIT  estimated between landings G and 1",
+    "  2400.0    CLASH          3.0 inside the right wall (plumb line A), estimated between landings G and 1",
+    "  4000.0  MEASURE          take a reading here: spacing 3500.0 is over 3000.0 between landings 1 and 2",
+  ]
+}

@@ -1,7 +1,7 @@
 // What the whole survey says about a rail: a verdict for each bracket, and any clashes.
 part mirror
 
-import ./catalog { BracketType }
+import ./catalog { BracketType, choose, has_type_for }
 import ./contradiction { exact_difference, is_borne_out, is_worst, worst_contradiction }
 import ./fit { clear_between, denominator, exact_gap, fit_at, gap_at_landing, is_rounded }
 import ./profile {
@@ -358,9 +358,37 @@ pub fn Survey.assess(self, rail: Rail) -> Assessment {
   Assessment { rail, brackets, landing_clashes: @landing_clashes(rail.position) }
 }
 
-// Whether the rail can go in as planned.
+// Whether the rail is clear of the walls, and each of its brackets has a reach.
 pub fn Assessment.is_ready(self) -> Bool {
   @landing_clashes.is_empty() and @brackets.all(bracket => bracket.verdict is :reach(_, _))
+}
+
+// Returns none if the bracket has no reach, or none of the rail's types covers it.
+pub fn Rail.type_for(self, bracket: Bracket) -> read BracketType? {
+  claim (result is not none)
+    == (bracket.verdict is :reach(reach, _) and has_type_for(@types, reach.units))
+  claim if result is some(chosen) {
+    @types.has(chosen)
+      and bracket.verdict is :reach(reach, _)
+      and catalog.is_best(chosen, @types, reach.units)
+  }
+
+  :reach(reach, _) = bracket.verdict else return none
+  choose(@types, reach)
+}
+
+pub spec fn covers_every_reach(assessment: Assessment) -> Bool {
+  every bracket in assessment.brackets {
+    if bracket.verdict is :reach(reach, _) { has_type_for(assessment.rail.types, reach.units) }
+  }
+}
+
+// Whether some bracket says NO FIT, which none does on a sheet with no types.
+pub fn Assessment.has_misfit(self) -> Bool {
+  claim result == (@rail.types.size > 0 and not covers_every_reach(self))
+
+  not @rail.types.is_empty()
+    and @brackets.any(each => each.verdict is :reach(_, _) and @rail.type_for(each) is none)
 }
 
 // An estimated reach is never further than the shift limit from a gap that any plumb line measured
