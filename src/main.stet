@@ -63,9 +63,9 @@ fn main() -> u8 {
   }
 
   claim before io.with_stdout(_) { read_sheet returned _ }
-  claim before report.render(survey, assessments) {
+  claim before report.render(shown, assessments) {
     any read_sheet(_) returned accepted {
-      survey == accepted.survey and assessments == accepted.rails.map(rail => survey.assess(rail))
+      shown == accepted and assessments == shown.rails.map(rail => shown.survey.assess(rail))
     }
   }
 
@@ -81,7 +81,7 @@ fn main() -> u8 {
   }
 
   assessments = sheet.rails.map(rail => sheet.survey.assess(rail))
-  io.with_stdout(print => print(report.render(sheet.survey, assessments))) catch e {
+  io.with_stdout(print => print(report.render(sheet, assessments))) catch e {
     complain("the report is incomplete: {e}")
     return exit_output_lost
   }

@@ -357,6 +357,51 @@ test "a bracket that none of its rail's types covers fails the run" with scenari
   })
 }
 
+test "each bracket gets the allowed type with the most to spare, and is ordered" with scenarios {
+  sheet = """
+    positive x right
+    positive y back
+    type S from 60 to 120
+    type M from 100 to 160
+    type XL from 300 to 400
+    type weight-arm from 90 to 110
+    plumb A x 0 y 0
+    landing G at 0
+      left -1005 from A
+      right 1000 from A
+    landing 1 at 3000
+      left -1015 from A
+      right 990 from A
+    landing 2 at 6000
+      left -1000 from A
+      right 995 from A
+    rail car x -900 y 700 wall left from A
+      use M S
+      brackets 0 1500 3000 6000
+    rail weight x 900 y 1200 wall right from A
+      brackets 0 3000
+      use weight-arm
+    """
+  report = """
+    Rail car at x -900.0, y 700.0, fixed to the left wall (plumb line A)
+      Height  Reach  Type  Notes
+         0.0  105.0  S     measured at landing G
+      1500.0  110.0  S     estimated between landings G and 1
+      3000.0  115.0  M     measured at landing 1
+      6000.0  100.0  S     measured at landing 2
+
+    Rail weight at x 900.0, y 1200.0, fixed to the right wall (plumb line A)
+      Height  Reach  Type        Notes
+         0.0  100.0  weight-arm  measured at landing G
+      3000.0   90.0  weight-arm  measured at landing 1
+
+    Walls with no readings, and so no check for clashes: front, back.
+    Brackets with a reach: 6 of 6. Brackets to measure: 0. Rails that clash: 0.
+    To order: 3 of S, 1 of M, 2 of weight-arm. Brackets left out: 0.
+    """
+  expect_report(sheet, 0, report)
+}
+
 // The rest compares the command with a plain model, on generated shafts. The model works in whole
 // tenths of a millimeter, with right and back positive, and its numbers are small so that they
 // often land exactly on a landing, a limit or a wall.

@@ -1,7 +1,9 @@
 // The printed report.
 import unicode
+import ./order { Order, order_for }
 import ./profile { Basis, Doubt, Limits, Span }
 import ./shaft { Wall }
+import ./sheet { Sheet }
 import ./survey { Assessment, Bracket, Clash, Rail, Survey }
 
 fn basis_text(basis: Basis) -> Text {
@@ -94,10 +96,20 @@ fn summary(assessments: [Assessment]) -> Text {
     + "Rails that clash: {clashing}.\n"
 }
 
-pub fn render(survey: Survey, assessments: [Assessment]) -> Text {
+fn order_text(order: Order) -> Text {
+  lines = order.lines.map(line => "{line.count} of {line.name}")
+  listed = if lines.is_empty() { "nothing" } else { lines.join(", ") }
+  "To order: {listed}. Brackets left out: {order.left_out}.\n"
+}
+
+pub fn render(sheet: Sheet, assessments: [Assessment]) -> Text {
+  survey = sheet.survey
   limits = survey.limits
   var report = "Lengths are in mm. "
     + "Limits for an estimate: landing spacing {limits.spacing}, wall shift {limits.shift}.\n\n"
   for assessment in assessments { report.add("{rail_section(assessment, limits)}\n") }
-  report + unmeasured_walls(survey) + summary(assessments)
+  report.add(unmeasured_walls(survey) + summary(assessments))
+  if sheet.types.is_empty() { return report }
+
+  report + order_text(order_for(sheet.types, assessments))
 }

@@ -20,7 +20,7 @@ const survey_lines = """
 
 fn report_for(rails: Str) -> Text {
   sheet = read_sheet("{survey_lines}\n{rails}")
-  render(sheet.survey, sheet.rails.map(rail => sheet.survey.assess(rail)))
+  render(sheet, sheet.rails.map(rail => sheet.survey.assess(rail)))
 }
 
 test "each request for a measurement gives its reason, and no dimension" {
@@ -84,4 +84,21 @@ test "a sheet with types gets a column for them, which is blank where there's no
     "  2400.0    CLASH          3.0 inside the right wall (plumb line A), estimated between landings G and 1",
     "  4000.0  MEASURE          take a reading here: spacing 3500.0 is over 3000.0 between landings 1 and 2",
   ]
+}
+
+test "the order adds up every rail's brackets, and counts the others as left out" {
+  rails = """
+    type unused from 500 to 600
+    type M from 90 to 100
+    type S from 4 to 20
+    rail car x 495 y 0 wall right from A
+      brackets 0 600 2400 4000
+    rail weight x 400 y 0 wall right from A
+      brackets 0 3000
+    rail spare x 480 y 0 wall right from A
+      brackets 0
+    """
+  expect report_for(rails).contains("\nTo order: 2 of M, 2 of S. Brackets left out: 3.\n")
+  expect report_for("type S from 1 to 2\nrail car x 0 y 0 wall right from A\nbrackets 0")
+    .contains("\nTo order: nothing. Brackets left out: 1.\n")
 }
