@@ -70,19 +70,41 @@ fn round_gap(gap: Int, divisor: Int) -> Fit {
   }
 }
 
-pub fn fit_at(axes: Axes, profile: Profile, rail: Point, basis: Basis, height: Length) -> Fit {
-  claim is_rounded(result, exact_gap(axes, profile, rail, basis, height), denominator(basis))
+// The exact gap in tenths, as a numerator and a denominator.
+fn gap_fraction(
+  axes: Axes,
+  profile: Profile,
+  rail: Point,
+  basis: Basis,
+  height: Length,
+) -> (Int, Int) {
+  claim result.0 == exact_gap(axes, profile, rail, basis, height) and result.1 == denominator(basis)
+  claim 0 < result.1 <= max_spacing and -max_weighted_gap <= result.0 <= max_weighted_gap
 
   match basis {
-    :measured(reading) => round_gap(gap_at_landing(axes, profile, rail, reading).units, 1)
+    :measured(reading) => (gap_at_landing(axes, profile, rail, reading).units, 1)
     :estimated(span) => {
       gap_below = gap_at_landing(axes, profile, rail, span.below).units
       gap_above = gap_at_landing(axes, profile, rail, span.above).units
       rise = (height - span.below.height).units
       remaining = (span.above.height - height).units
-      round_gap(gap_below * remaining + gap_above * rise, span.spacing().units)
+      (gap_below * remaining + gap_above * rise, span.spacing().units)
     }
   }
+}
+
+pub fn fit_at(axes: Axes, profile: Profile, rail: Point, basis: Basis, height: Length) -> Fit {
+  claim is_rounded(result, exact_gap(axes, profile, rail, basis, height), denominator(basis))
+
+  (gap, divisor) = gap_fraction(axes, profile, rail, basis, height)
+  round_gap(gap, divisor)
+}
+
+// The gap rounded as a reach is, even if it's negative. So once a move has cleared the wall, the
+// reach is this plus the distance moved, which isn't true of a depth that was rounded up.
+pub fn nearest_gap(axes: Axes, profile: Profile, rail: Point, basis: Basis, height: Length) -> Mm {
+  (gap, divisor) = gap_fraction(axes, profile, rail, basis, height)
+  Mm.units((2 * gap + divisor).floor_div(2 * divisor))
 }
 
 // An estimated reach is never shorter or longer than both of the measured ones around it.

@@ -21,6 +21,15 @@ pub table Wall | axis: Axis {
   back         | :y
 }
 
+pub fn Wall.opposite(self) -> Wall {
+  match self {
+    :left => :right
+    :right => :left
+    :front => :back
+    :back => :front
+  }
+}
+
 pub data Point { x: Length, y: Length }
 
 pub fn Point.along(self, axis: Axis) -> Length {

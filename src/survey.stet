@@ -3,7 +3,9 @@ part mirror
 
 import ./catalog { BracketType, choose, has_type_for }
 import ./contradiction { exact_difference, is_borne_out, is_worst, worst_contradiction }
-import ./fit { clear_between, denominator, exact_gap, fit_at, gap_at_landing, is_rounded }
+import ./fit {
+  clear_between, denominator, exact_gap, fit_at, gap_at_landing, is_rounded, nearest_gap,
+}
 import ./profile {
   Basis, Contradiction, Doubt, Limits, Plumb, Profile, Reading, Span, are_neighbors, is_justified,
   is_known, is_sound, neighbors_are_the_basis,
@@ -361,6 +363,40 @@ pub fn Survey.assess(self, rail: Rail) -> Assessment {
 // Whether the rail is clear of the walls, and each of its brackets has a reach.
 pub fn Assessment.is_ready(self) -> Bool {
   @landing_clashes.is_empty() and @brackets.all(bracket => bracket.verdict is :reach(_, _))
+}
+
+// The least gap that any reading leaves between the position and the wall, if it has any readings.
+pub fn Survey.clearance(self, wall: Wall, position: Point) -> Mm? {
+  @profiles
+    .filter_map(profile => {
+      if profile.wall != wall { return none }
+      profile.readings.map(reading => gap_at_landing(@axes, profile, position, reading)).min()
+    })
+    .min()
+}
+
+// The gap to the rail's own wall at each bracket that would have a reach if nothing clashed.
+pub fn Survey.settled_gaps(self, rail: Rail) -> List<Mm> {
+  own_wall = @profile_of(rail.wall, rail.plumb)
+
+  // As in `brackets`, each estimate is only compared once.
+  var compared: Span? = none, is_contradicted = false
+  var gaps = List<Mm>()
+  for height in rail.bracket_heights {
+    :known(basis) = own_wall.look_up(height, @limits) else continue
+    if basis is :estimated(span) {
+      if compared != span {
+        is_contradicted = worst_contradiction(@profiles, own_wall, span, @limits.shift) is not none
+        compared = span
+      }
+
+      if is_contradicted { continue }
+    }
+
+    gaps.push(nearest_gap(@axes, own_wall, rail.position, basis, height))
+  }
+
+  gaps
 }
 
 // Returns none if the bracket has no reach, or none of the rail's types covers it.
