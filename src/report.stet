@@ -1,8 +1,9 @@
 // The printed report.
 import unicode
+import ./advice { Advice, advise }
 import ./order { Order, order_for }
 import ./profile { Basis, Doubt, Limits, Span }
-import ./shaft { Wall }
+import ./shaft { Axis, Wall }
 import ./sheet { Sheet }
 import ./survey { Assessment, Bracket, Clash, Rail, Survey }
 
@@ -102,6 +103,20 @@ fn order_text(order: Order) -> Text {
   "To order: {listed}. Brackets left out: {order.left_out}.\n"
 }
 
+fn advice_text(advice: Advice, axis: Axis) -> Text {
+  match advice {
+    :stay => ""
+    :move(move) => {
+      ending = if move.furthest is some(furthest) { "to {furthest}" } else { "or more" }
+      "Move all the rails toward the {move.toward} by {move.shortest} {ending}.\n"
+    }
+    :no_move_fits => {
+      walls = if axis == :x { "left or right" } else { "front or back" }
+      "No move toward the {walls} makes all the rails fit.\n"
+    }
+  }
+}
+
 pub fn render(sheet: Sheet, assessments: [Assessment]) -> Text {
   survey = sheet.survey
   limits = survey.limits
@@ -111,5 +126,10 @@ pub fn render(sheet: Sheet, assessments: [Assessment]) -> Text {
   report.add(unmeasured_walls(survey) + summary(assessments))
   if sheet.types.is_empty() { return report }
 
-  report + order_text(order_for(sheet.types, assessments))
+  report.add(order_text(order_for(sheet.types, assessments)))
+  for axis in Axis.all {
+    report.add(advice_text(advise(survey, sheet.rails, axis), axis))
+  }
+
+  report
 }
