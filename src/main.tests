@@ -973,3 +973,185 @@ test "estimates are compared with every other line's readings of their wall" (
     _ = site.checked_run([Fitting { guide, levels: List.filled_by(13, i => i) }])
   })
 }
+
+// The model of types and moves tries every type on every bracket, and every move in turn.
+type Shortest = Int where 0 <= it <= 20
+type Adjustment = Int where 0 <= it <= 12
+type KindCount = Int where 1 <= it <= 4
+type RailCount = Int where 1 <= it <= 3
+
+data Kind { shortest: Shortest, adjustment: Adjustment }
+
+// A rail that names none of the declared kinds has no `use` line.
+data Job { site: Site, kinds: List<Kind>, rails: List<(Fitting, List<Int>)> }
+
+// No gap or type is as long as 4.0, so nothing changes after a move of twice that.
+const longest_move = 80
+
+// As with rails, the names run backward.
+fn kind_name(index: Int) -> Text { "T{9 - index}" }
+
+fn Job.sheet(self, right: Int = 0, back: Int = 0) -> Text {
+  var lines = @site.lines_with([], [])
+  for index, (rail, named) in @rails {
+    guide = rail.guide
+    x = @site.written(guide.spot.x + right, true)
+    y = @site.written(guide.spot.y + back, false)
+    lines.push("rail {rail_name(index)} x {x} y {y} wall {guide.side.name} from P{guide.plumb}")
+    for kind in named { lines.push("use {kind_name(kind)}") }
+    lines.push("brackets {rail.levels.map(tenths).join(" ")}")
+  }
+
+  for index, kind in @kinds {
+    longest = kind.shortest + kind.adjustment
+    lines.push("type {kind_name(index)} from {tenths(kind.shortest)} to {tenths(longest)}")
+  }
+
+  lines.join("\n")
+}
+
+fn Job.best_kind(self, named: [Int], gap: F64) -> Int? {
+  reach = gap.round().to_int() else panic("a gap is small")
+  var best: Int? = none, most = -1
+  for index, kind in @kinds {
+    to_spare = min(reach - kind.shortest, kind.shortest + kind.adjustment - reach)
+    if (named.is_empty() or named.has(index)) and to_spare > most {
+      best = index
+      most = to_spare
+    }
+  }
+
+  best
+}
+
+// The moves that fit, with right and back positive.
+fn Job.fitting_moves(self, is_on_x: Bool) -> List<Int> {
+  var moves = List.filled_by(2 * longest_move + 1, i => i - longest_move)
+  for (rail, named) in @rails {
+    guide = rail.guide
+    view = @site.seen_from(guide)
+    for reading in view.readings().filter(each => each.side.is_on_x == is_on_x) {
+      moves.retain(move => view.gap_to(reading) - move * reading.side.outward >= 0)
+    }
+
+    for level in rail.levels {
+      gap = view.gap_at(guide.side, guide.plumb, level) else continue
+      if guide.side.is_on_x != is_on_x or view.contradiction(level) is not none { continue }
+      moves.retain(move => @best_kind(named, gap - F64(move * guide.side.outward)) is not none)
+    }
+  }
+
+  moves
+}
+
+// The advice's line, if it has one, and the moves that it allows.
+fn Job.advice(self, is_on_x: Bool) -> (Text, List<Int>) {
+  (negative, positive) = if is_on_x { ("left", "right") } else { ("front", "back") }
+  moves = @fitting_moves(is_on_x)
+  if moves.has(0) { return ("", [0]) }
+  shortest = moves.min_by(move => (move.abs(), -move))
+    else return ("No move toward the {negative} or {positive} makes all the rails fit.\n", [])
+
+  var allowed: List<Int> = [shortest], furthest = shortest
+  while moves.has(furthest + shortest.sign()) {
+    furthest += shortest.sign()
+    allowed.push(furthest)
+  }
+
+  side = if shortest > 0 { positive } else { negative }
+  ending = if furthest.abs() == longest_move { "or more" } else { "to {tenths(furthest.abs())}" }
+  ("Move all the rails toward the {side} by {tenths(shortest.abs())} {ending}.\n", allowed)
+}
+
+// Compares a rail's rows with the model's, and returns each bracket's kind.
+fn Job.checked_kinds(self, section: Str, rail: Fitting, named: [Int]) -> List<Int?> {
+  view = @site.seen_from(rail.guide)
+  var chosen = List<Int?>()
+  for index, level in rail.levels.sorted() {
+    var row = section.lines()[index + 2].words().list().join(" "), kind: Int? = none
+    cell = view.expected_cell(level)
+    if cell != "CLASH" and cell != "MEASURE" {
+      gap = view.gap_at(rail.guide.side, rail.guide.plumb, level) else panic("the wall is known")
+      kind = @best_kind(named, gap)
+      name = kind.map(kind_name) else "NO FIT"
+      expect row.starts_with("{tenths(level)} {cell} {name} ")
+      row = row.replace(" {name} ", " ")
+    }
+
+    view.expect_row(row, level)
+    chosen.push(kind)
+  }
+
+  chosen
+}
+
+fn Job.expect_report(self) {
+  result = run_command("-", input: @sheet())
+  sections = result.stdout.split_text("\n\n").list()
+  expect result.stderr == "" and sections.size == @rails.size + 2
+
+  var chosen = List<Int?>(), ordered = List<Text>()
+  for index, (rail, named) in @rails { chosen += @checked_kinds(sections[index + 1], rail, named) }
+  for index, _ in @kinds {
+    count = chosen.count(kind => kind == index)
+    if count > 0 { ordered.push("{count} of {kind_name(index)}") }
+  }
+
+  left_out = chosen.count(kind => kind is none)
+  clashing = @rails.count(((rail, _)) => not @site.seen_from(rail.guide).clash_lines().is_empty())
+  expect result.exit_code == if left_out == 0 and clashing == 0 { 0 } else { 1 }
+  expect result.stdout.ends_with(
+    "Rails that clash: {clashing}.\n"
+      + "To order: {if ordered.is_empty() { "nothing" } else { ordered.join(", ") }}. "
+      + "Brackets left out: {left_out}.\n{@advice(true).0}{@advice(false).0}"
+  )
+}
+
+data JobPlan {
+  rough: Site,
+  plans: [(Plan, [Bool; 4]); 3],
+  rail_count: RailCount,
+  kinds: [Kind; 4],
+  kind_count: KindCount,
+  // The site is mended for rails that are this far from where they end up.
+  right: Small,
+  back: Small,
+}
+
+fn Plan.displaced(self, right: Int, back: Int) -> Plan {
+  spot = Spot { x: (@guide.spot.x + right).clamp(-6, 6), y: (@guide.spot.y + back).clamp(-6, 6) }
+  Plan { ..self, guide: Guide { ..@guide, spot } }
+}
+
+fn JobPlan.job(self) -> Job {
+  plans = @plans.first_items(@rail_count)
+  site = @rough.mended(plans.map(((plan, _)) => plan.displaced(@right, @back)), [])
+  rails = plans.map(((plan, is_named)) => {
+    rail = site.fitting(plan, false) else panic("a plan has brackets")
+    (rail, [3, 1, 0, 2].filter(kind => kind < @kind_count and is_named[kind]))
+  })
+
+  Job { site, kinds: copy @kinds[..@kind_count], rails }
+}
+
+test "types, the order and the advice agree with the model, whichever way the axes point" (
+  plan: JobPlan,
+) with scenarios {
+  with_tool(() => plan.job().expect_report())
+}
+
+test "making the advised moves leaves no clash and no NO FIT" (plan: JobPlan, picks: [u8; 2])
+    with scenarios {
+  job = plan.job()
+  (_, across) = job.advice(true)
+  (_, along) = job.advice(false)
+  if across.is_empty() or along.is_empty() { return }
+
+  moved = job.sheet(across[Int(picks[0]) % across.size], along[Int(picks[1]) % along.size])
+  with_tool(() => {
+    job.expect_report()
+    result = run_command("-", input: moved)
+    expect result.stdout.contains("To order: ")
+    expect not ["CLASH", "NO FIT", "toward"].any(word => result.stdout.contains(word))
+  })
+}
