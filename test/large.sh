@@ -50,3 +50,43 @@ code=0
 sed '/^landing L123456 /{n;s/.*/left -610.1 from B/;}' sheet | timeout 20 "$PROGRAM" - > out || code=$?
 test "$code" = 1
 test "$(grep -c 'MEASURE .* landing L123456 (plumb line B) is 10\.1 off' out)" = 399999
+
+# 400,000 brackets each have their own reach, from 500.1 to 40500.0. The first 47 types each fall
+# 0.1 short of spanning them, so the only moves that fit are some 9 km long.
+awk 'BEGIN {
+  print "positive x right\npositive y back\nlimit spacing 10000000\nlimit shift 40000"
+  print "plumb A x 0 y 0"
+  print "landing G at 0\nleft -500 from A\nlanding top at 10000000\nleft -40500 from A"
+  for (i = 0; i < 47; i++) printf "type T%d from %d to %d.8\n", i, i * 40000, i * 40000 + 39999
+  print "type long from 9000000 to 9050000"
+  print "rail R x 0 y 0 wall left from A"
+  for (i = 1; i <= 400000; i++) printf "brackets %d\n", i * 25
+}' > sheet
+
+code=0
+timeout 20 "$PROGRAM" sheet > out || code=$?
+test "$code" = 1
+test "$(tail -n 2 out)" = 'To order: 394998 of T0, 5001 of T1. Brackets left out: 1.
+Move all the rails toward the right by 8999499.9 to 9009500.0.'
+
+# Here the types leave out only a few single reaches, but 200,000 brackets take it in turns to land
+# on one. Checking every bracket again after each of those steps would take minutes. Rail `near`
+# touches the wall, which rules out the left, and ends the move when it gets to the last such reach.
+awk 'BEGIN {
+  print "positive x right\npositive y back\nlimit spacing 10000000\nlimit shift 20000"
+  print "plumb A x 0 y 0"
+  print "landing G at 0\nleft -500 from A\nlanding top at 10000000\nleft -20500 from A"
+  print "type first from 0 to 20499.9"
+  for (i = 1; i < 48; i++) printf "type T%d from %d.1 to %d.9\n", i, i * 20000 + 500, i * 20000 + 20499
+  print "type last from 960500.1 to 10000000"
+  for (r = 0; r < 2; r++) {
+    printf "rail R%d x -0.%d y 0 wall left from A\n", r, r
+    for (i = 1; i <= 100000; i++) printf "brackets %d\n", i * 100
+  }
+  print "rail near x -500 y 0 wall left from A\nbrackets 0"
+}' > sheet
+
+code=0
+timeout 20 "$PROGRAM" sheet > out || code=$?
+test "$code" = 1
+test "$(tail -n 1 out)" = 'Move all the rails toward the right by 960000.0 to 960499.9.'
