@@ -1,11 +1,11 @@
 // How to move all the rails along an axis, so that none clashes and each bracket has a type.
 //
 // Trying moves in turn could take a billion steps. So each wall and each bracket rules out whole
-// stretches of moves, and the advice is the first stretch that's left. Gaps, reaches and distances
-// that are Ints are in tenths of a millimeter.
+// stretches of moves, and the advice is the first stretch that's left. Stretches are in tenths of a
+// millimeter.
 import ./catalog { BracketType }
-import ./shaft { Axis, Mm, Wall }
-import ./stretch { Stretch, cover, uncovered }
+import ./shaft { Axis, Gap, Mm, Wall, max_length }
+import ./stretch { Stretch, cover, is_within, uncovered }
 import ./survey { Rail, Survey }
 
 // It has no `furthest` if nothing ends it.
@@ -13,42 +13,45 @@ pub data Move { toward: Wall, shortest: Mm, furthest: Mm? }
 
 pub type Advice = stay | move(Move) | no_move_fits
 
+// No type covers this reach, or any that's longer.
+const beyond_types = max_length.units + 1
+
 // Rules out the distances that would take a gap below zero. The move is toward the gap's wall if
 // `is_closing`, and otherwise away from it.
-fn rule_out_negative(edit ruled_out: List<Stretch>, gap: Int, is_closing: Bool) {
+fn rule_out_negative(edit ruled_out: List<Stretch>, gap: Gap, is_closing: Bool) {
   if is_closing {
-    cover(edit ruled_out, Stretch { from: gap + 1, until: none })
+    cover(edit ruled_out, Stretch { from: gap.units + 1, until: none })
   } else if gap < 0 {
-    cover(edit ruled_out, Stretch { from: 0, until: -gap })
+    cover(edit ruled_out, Stretch { from: 0, until: -gap.units })
   }
 }
 
 // Rules out the distances that would take a gap to one of the reaches.
-fn rule_out_reaches(edit ruled_out: List<Stretch>, reaches: Stretch, gap: Int, is_closing: Bool) {
+fn rule_out_reaches(edit ruled_out: List<Stretch>, reaches: Stretch, gap: Gap, is_closing: Bool) {
+  proved require is_within(reaches, beyond_types)
+
   if not is_closing {
-    cover(edit ruled_out, Stretch {
-      from: reaches.from - gap,
-      until: reaches.until.map(end => end - gap),
-    })
-  } else if reaches.from <= gap {
-    from = if reaches.until is some(end) { gap - end + 1 } else { 0 }
-    cover(edit ruled_out, Stretch { from, until: gap - reaches.from + 1 })
+    until = reaches.until.map(end => end - gap.units)
+    cover(edit ruled_out, Stretch { from: reaches.from - gap.units, until })
+  } else if reaches.from <= gap.units {
+    from = if reaches.until is some(end) { gap.units - end + 1 } else { 0 }
+    cover(edit ruled_out, Stretch { from, until: gap.units - reaches.from + 1 })
   }
 }
 
 // The reaches that none of the types covers.
 fn missing_reaches(types: [BracketType]) -> List<Stretch> {
+  claim every reaches in result { is_within(reaches, beyond_types) }
+
   uncovered(types.map(kind => Stretch { from: kind.shortest.units, until: kind.longest.units + 1 }))
 }
 
 // The distances that would leave one of a rail's gaps to its own wall with no type.
-fn misfits(gaps: [Mm], types: [BracketType], is_closing: Bool) -> List<Stretch> {
+fn misfits(gaps: [Gap], types: [BracketType], is_closing: Bool) -> List<Stretch> {
   var ruled_out = List<Stretch>()
-  for gap in gaps { rule_out_negative(edit ruled_out, gap.units, is_closing) }
+  for gap in gaps { rule_out_negative(edit ruled_out, gap, is_closing) }
   for reaches in missing_reaches(types) {
-    for gap in gaps {
-      rule_out_reaches(edit ruled_out, reaches, gap.units, is_closing)
-    }
+    for gap in gaps { rule_out_reaches(edit ruled_out, reaches, gap, is_closing) }
   }
 
   ruled_out
@@ -64,7 +67,7 @@ fn ruled_out_by(survey: Survey, rail: Rail, toward: Wall) -> List<Stretch> {
 
   for wall in [toward, toward.opposite()] {
     if survey.clearance(wall, rail.position) is some(gap) {
-      rule_out_negative(edit ruled_out, gap.units, wall == toward)
+      rule_out_negative(edit ruled_out, gap, wall == toward)
     }
   }
 

@@ -1,6 +1,6 @@
 // How far a rail stands from a wall, or how deep it is inside it.
 import ./profile { Basis, Profile, Reading, Span }
-import ./shaft { Axes, Length, Mm, Point, max_gap, max_length, wall_ahead }
+import ./shaft { Axes, Gap, Length, Mm, Point, max_gap, max_length, wall_ahead }
 
 pub type Fit = clear_by(Mm) | inside_by(Mm)
 
@@ -46,7 +46,7 @@ pub spec fn is_rounded(fit: Fit, gap: Int, divisor: Int) -> Bool {
 }
 
 // Negative if the rail is inside the wall.
-pub fn gap_at_landing(axes: Axes, profile: Profile, rail: Point, reading: Reading) -> Mm {
+pub fn gap_at_landing(axes: Axes, profile: Profile, rail: Point, reading: Reading) -> Gap {
   claim result.units == exact_gap(axes, profile, rail, :measured(reading), reading.height)
 
   axis = profile.wall.axis
@@ -100,9 +100,42 @@ pub fn fit_at(axes: Axes, profile: Profile, rail: Point, basis: Basis, height: L
   round_gap(gap, divisor)
 }
 
+// A point on a straight line is never beyond both of its ends.
+proof fn lies_between(axes: Axes, profile: Profile, rail: Point, span: Span, height: Length) {
+  require span.below.height < height < span.above.height
+
+  spec below = gap_at_landing(axes, profile, rail, span.below).units
+  spec above = gap_at_landing(axes, profile, rail, span.above).units
+  spec spacing = denominator(:estimated(span))
+  claim min(below, above) * spacing
+    <= exact_gap(axes, profile, rail, :estimated(span), height)
+    <= max(below, above) * spacing
+
+  spec rise = height.units - span.below.height.units
+  prove exact_gap(axes, profile, rail, :estimated(span), height)
+    == below * spacing + (above - below) * rise
+  if below <= above {
+    prove 0 <= (above - below) * rise <= (above - below) * spacing
+  } else {
+    prove 0 <= (below - above) * rise <= (below - above) * spacing
+  }
+}
+
+pub spec fn nearest_tenth(gap: Int, divisor: Int) -> Int {
+  if divisor > 0 { (2 * gap + divisor).floor_div(2 * divisor) } else { 0 }
+}
+
 // The gap rounded as a reach is, even if it's negative. So once a move has cleared the wall, the
 // reach is this plus the distance moved, which isn't true of a depth that was rounded up.
-pub fn nearest_gap(axes: Axes, profile: Profile, rail: Point, basis: Basis, height: Length) -> Mm {
+pub fn nearest_gap(axes: Axes, profile: Profile, rail: Point, basis: Basis, height: Length) -> Gap {
+  proved require if basis is :estimated(span) { span.below.height < height < span.above.height }
+  claim result.units
+    == nearest_tenth(exact_gap(axes, profile, rail, basis, height), denominator(basis))
+
+  if basis is :estimated(span) {
+    proof lies_between(axes, profile, rail, span, height)
+  }
+
   (gap, divisor) = gap_fraction(axes, profile, rail, basis, height)
   Mm.units((2 * gap + divisor).floor_div(2 * divisor))
 }
@@ -123,6 +156,8 @@ pub proof fn an_estimate_never_overshoots(
     :clear_by(reach) => reach >= 0 and min(below, above) <= reach <= max(below, above)
     :inside_by(depth) => depth > 0 and min(below, above) <= -depth
   }
+
+  lies_between(axes, profile, rail, span, height)
 }
 
 // A straight line between two readings that clear the rail clears it too.

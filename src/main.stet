@@ -80,6 +80,7 @@ fn main() -> u8 {
     return exit_bad_input
   }
 
+  prove every rail in sheet.rails { rail.types.is_empty() == sheet.types.is_empty() }
   assessments = sheet.rails.map(rail => sheet.survey.assess(rail))
   io.with_stdout(print => print(report.render(sheet, assessments))) catch e {
     complain("the report is incomplete: {e}")

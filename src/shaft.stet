@@ -11,6 +11,9 @@ pub type Length = Mm where -max_length <= it <= max_length
 // A gap adds up three lengths: a plumb line's position, a reading and a rail's position.
 pub const max_gap: Mm = 3 * max_length
 
+// From a rail to a wall. It's negative if the rail is inside the wall.
+pub type Gap = Mm where -max_gap <= it <= max_gap
+
 pub type Axis = x | y
 
 // The walls are named as seen from a landing, looking into the shaft.

@@ -162,6 +162,12 @@ fn profiles_of(draft: Draft) -> List<Profile> {
 
 // A rail with no `use` may use any type.
 fn allowed_types(draft: Draft, plan: RailPlan) -> List<BracketType> {
+  claim every kind: BracketType {
+    result.has(kind)
+      == (draft.types.any(each => each.value == kind)
+        and (plan.type_names.is_empty() or plan.type_names.any(name => name.value == kind.name)))
+  }
+
   names = plan.type_names
   draft.types
     .map(each => each.value)
@@ -220,7 +226,7 @@ spec fn is_faithful(draft: Draft, sheet: Sheet) -> Bool {
 fn validate(draft: Draft) -> Sheet {
   claim succeeds == is_acceptable(draft)
   claim if fails Refusal { problems } { problems == problems_of(draft) }
-  claim if succeeds { is_faithful(draft, result) }
+  claim if succeeds { is_faithful(draft, result) and has_consistent_types(result) }
   claim if succeeds {
     declared_axes(draft) == result.survey.axes and every landing in draft.landings {
       every reading in landing.value.readings {
@@ -246,7 +252,16 @@ fn validate(draft: Draft) -> Sheet {
   }
 }
 
+// Whether the types have different names, and each rail allows some of them unless there are none.
+pub spec fn has_consistent_types(sheet: Sheet) -> Bool {
+  sheet.types.all_distinct(kind => kind.name) and every rail in sheet.rails {
+    rail.types.is_empty() == sheet.types.is_empty()
+      and every kind in rail.types { sheet.types.has(kind) }
+  }
+}
+
 pub fn read_sheet(text: [u8]) -> Sheet {
+  claim if succeeds { has_consistent_types(result) }
   claim succeeds
     == (syntax.parse(text) returns statements
       and gather(statements) returns draft

@@ -42,6 +42,11 @@ pub fn cover(edit stretches: List<Stretch>, added: Stretch) {
   }
 }
 
+// Whether the stretch begins and ends between zero and the limit, if it ends at all.
+pub spec fn is_within(stretch: Stretch, limit: Int) -> Bool {
+  0 <= stretch.from <= limit and if stretch.until is some(end) { end <= limit } else { true }
+}
+
 // The numbers from zero up that no stretch covers, in order, with each stretch as long as it can
 // be.
 pub fn uncovered(take stretches: List<Stretch>) -> List<Stretch> {
@@ -49,9 +54,36 @@ pub fn uncovered(take stretches: List<Stretch>) -> List<Stretch> {
     is_covered(result, n) == (n >= 0 and not is_covered(old stretches, n))
   }
 
+  claim every j in 0..result.size {
+    result[j].from >= 0 and every i in 0..j { result[i].ends_before(result[j].from) }
+  }
+
+  claim every limit: Size {
+    if every stretch in old stretches { is_within(stretch, limit) } {
+      every stretch in result { is_within(stretch, limit) }
+    }
+  }
+
   stretches.sort_by_int(stretch => stretch.from)
   var free = List<Stretch>(), from = 0
-  for stretch in stretches {
+  for at, stretch in stretches {
+    // All that's below `from` is settled, and none of the stretches so far goes past it.
+    invariant every n: Int {
+      is_covered(free, n) == (0 <= n < from and not is_covered(stretches, n))
+    }
+
+    invariant every done in stretches[..at] { done.until is some(end) and end <= from }
+    invariant from >= 0 and every each in free { each.from >= 0 and each.ends_before(from) }
+    invariant every j in 0..free.size {
+      every i in 0..j { free[i].ends_before(free[j].from) }
+    }
+
+    invariant every limit: Size {
+      if every each in stretches { is_within(each, limit) } {
+        from <= limit and every each in free { is_within(each, limit) }
+      }
+    }
+
     if stretch.from > from { free.push(Stretch { from, until: stretch.from }) }
     until = stretch.until else return free
     from = max(from, until)

@@ -10,7 +10,7 @@ import ./profile {
   Basis, Contradiction, Doubt, Limits, Plumb, Profile, Reading, Span, are_neighbors, is_justified,
   is_known, is_sound, neighbors_are_the_basis,
 }
-import ./shaft { Axes, Axis, Length, Mm, Point, Wall }
+import ./shaft { Axes, Axis, Gap, Length, Mm, Point, Wall }
 
 // The profiles are in the order that their plumb lines were declared.
 pub data Survey { axes: Axes, limits: Limits, profiles: List<Profile> }
@@ -366,7 +366,7 @@ pub fn Assessment.is_ready(self) -> Bool {
 }
 
 // The least gap that any reading leaves between the position and the wall, if it has any readings.
-pub fn Survey.clearance(self, wall: Wall, position: Point) -> Mm? {
+pub fn Survey.clearance(self, wall: Wall, position: Point) -> Gap? {
   @profiles
     .filter_map(profile => {
       if profile.wall != wall { return none }
@@ -376,12 +376,12 @@ pub fn Survey.clearance(self, wall: Wall, position: Point) -> Mm? {
 }
 
 // The gap to the rail's own wall at each bracket that would have a reach if nothing clashed.
-pub fn Survey.settled_gaps(self, rail: Rail) -> List<Mm> {
+pub fn Survey.settled_gaps(self, rail: Rail) -> List<Gap> {
   own_wall = @profile_of(rail.wall, rail.plumb)
 
   // As in `brackets`, each estimate is only compared once.
   var compared: Span? = none, is_contradicted = false
-  var gaps = List<Mm>()
+  var gaps = List<Gap>()
   for height in rail.bracket_heights {
     :known(basis) = own_wall.look_up(height, @limits) else continue
     if basis is :estimated(span) {
