@@ -1,7 +1,10 @@
 // Stretches of whole numbers, and the numbers from zero up that they leave uncovered.
 
+// In tenths of a millimeter, this is room for any gap and any type's reach added together.
+pub type End = Int where -1_000_000_000 <= it <= 1_000_000_000
+
 // It includes `from` but not `until`, and has no end if that's none.
-pub data Stretch { from: Int, until: Int? }
+pub data Stretch { from: End, until: End? }
   where until is none or (until is some(end) and from < end)
 
 pub spec fn is_in(stretch: Stretch, n: Int) -> Bool {
@@ -21,7 +24,7 @@ fn joined(a: Stretch, b: Stretch) -> Stretch? {
   }
 
   if a.ends_before(b.from) or b.ends_before(a.from) { return none }
-  until: Int? = if a.until is some(end) and b.until is some(other) { max(end, other) } else { none }
+  until: End? = if a.until is some(end) and b.until is some(other) { max(end, other) } else { none }
   Stretch { from: min(a.from, b.from), until }
 }
 

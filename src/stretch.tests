@@ -1,5 +1,5 @@
-fn between(from: Int, until: Int) -> Stretch { Stretch { from, until } }
-fn onward(from: Int) -> Stretch { Stretch { from, until: none } }
+fn between(from: End, until: End) -> Stretch { Stretch { from, until } }
+fn onward(from: End) -> Stretch { Stretch { from, until: none } }
 
 test "stretches that overlap or just meet leave nothing between them" {
   expect uncovered([between(7, 9), between(2, 5), between(3, 4), between(5, 6)])

@@ -5,6 +5,7 @@ import ./catalog { BracketType, choose, has_type_for }
 import ./contradiction { exact_difference, is_borne_out, is_worst, worst_contradiction }
 import ./fit {
   clear_between, denominator, exact_gap, fit_at, gap_at_landing, is_rounded, nearest_gap,
+  nearest_tenth,
 }
 import ./profile {
   Basis, Contradiction, Doubt, Limits, Plumb, Profile, Reading, Span, are_neighbors, is_justified,
@@ -367,6 +368,22 @@ pub fn Assessment.is_ready(self) -> Bool {
 
 // The least gap that any reading leaves between the position and the wall, if it has any readings.
 pub fn Survey.clearance(self, wall: Wall, position: Point) -> Gap? {
+  claim every profile in @profiles {
+    every reading in profile.readings {
+      if profile.wall == wall {
+        result is some(least) and least <= gap_at_landing(@axes, profile, position, reading)
+      }
+    }
+  }
+
+  claim if result is some(least) {
+    any profile in @profiles {
+      profile.wall == wall and any reading in profile.readings {
+        least == gap_at_landing(@axes, profile, position, reading)
+      }
+    }
+  }
+
   @profiles
     .filter_map(profile => {
       if profile.wall != wall { return none }
@@ -375,15 +392,50 @@ pub fn Survey.clearance(self, wall: Wall, position: Point) -> Gap? {
     .min()
 }
 
+// The gap to the rail's own wall, to the nearest tenth, or none if a bracket at that height would
+// say MEASURE even if nothing clashed.
+pub spec fn settled_gap(survey: Survey, rail: Rail, height: Length) -> Int? {
+  own_wall = survey.profile_of(rail.wall, rail.plumb)
+  if not is_settled(survey, own_wall, height) { return none }
+  :known(basis) = own_wall.look_up(height, survey.limits) else return none
+  nearest_tenth(exact_gap(survey.axes, own_wall, rail.position, basis, height), denominator(basis))
+}
+
 // The gap to the rail's own wall at each bracket that would have a reach if nothing clashed.
 pub fn Survey.settled_gaps(self, rail: Rail) -> List<Gap> {
+  claim every height in rail.bracket_heights {
+    if settled_gap(self, rail, height) is some(tenths) {
+      any gap in result { gap.units == tenths }
+    }
+  }
+
+  claim every gap in result {
+    any height in rail.bracket_heights { settled_gap(self, rail, height) == gap.units }
+  }
+
   own_wall = @profile_of(rail.wall, rail.plumb)
 
   // As in `brackets`, each estimate is only compared once.
   var compared: Span? = none, is_contradicted = false
   var gaps = List<Gap>()
-  for height in rail.bracket_heights {
+  for at, height in rail.bracket_heights {
+    invariant if compared is some(span) {
+      is_contradicted
+        == not is_borne_out(@profiles, own_wall, span.below, span.above, @limits.shift)
+    }
+
+    invariant every done in rail.bracket_heights[..at] {
+      if settled_gap(self, rail, done) is some(tenths) {
+        any gap in gaps { gap.units == tenths }
+      }
+    }
+
+    invariant every gap in gaps {
+      any done in rail.bracket_heights { settled_gap(self, rail, done) == gap.units }
+    }
+
     :known(basis) = own_wall.look_up(height, @limits) else continue
+    proof neighbors_are_the_basis(own_wall, @limits, height, basis)
     if basis is :estimated(span) {
       if compared != span {
         is_contradicted = worst_contradiction(@profiles, own_wall, span, @limits.shift) is not none
@@ -393,6 +445,9 @@ pub fn Survey.settled_gaps(self, rail: Rail) -> List<Gap> {
       if is_contradicted { continue }
     }
 
+    prove is_settled(self, own_wall, height)
+    prove settled_gap(self, rail, height)
+      == nearest_gap(@axes, own_wall, rail.position, basis, height).units
     gaps.push(nearest_gap(@axes, own_wall, rail.position, basis, height))
   }
 
