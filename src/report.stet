@@ -1,7 +1,7 @@
 // The printed report.
 import unicode
 import ./advice { Advice, advise }
-import ./order { Order, order_for }
+import ./order { Order, lists_each_type_once, order_for }
 import ./profile { Basis, Doubt, Limits, Span }
 import ./shaft { Axis, Wall }
 import ./sheet { Sheet }
@@ -118,6 +118,8 @@ fn advice_text(advice: Advice, axis: Axis) -> Text {
 }
 
 pub fn render(sheet: Sheet, assessments: [Assessment]) -> Text {
+  proved require lists_each_type_once(sheet.types, assessments)
+
   survey = sheet.survey
   limits = survey.limits
   var report = "Lengths are in mm. "
