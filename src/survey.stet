@@ -454,6 +454,28 @@ pub fn Survey.settled_gaps(self, rail: Rail) -> List<Gap> {
   gaps
 }
 
+// Once nothing clashes, the brackets that have a settled gap are just those that get a reach, and
+// that gap is the reach.
+pub proof fn a_clear_rail_reaches_its_settled_gaps(survey: Survey, rail: Rail, index: Size) {
+  require index < rail.bracket_heights.size and survey.assess(rail).landing_clashes.is_empty()
+
+  spec verdict = survey.assess(rail).brackets[index].verdict
+  claim match settled_gap(survey, rail, rail.bracket_heights[index]) {
+    some(gap) => verdict is :reach(reach, _) and reach.units == gap
+    none => verdict is not :reach(_, _)
+  }
+
+  height = rail.bracket_heights[index]
+  own_wall = survey.profile_of(rail.wall, rail.plumb)
+  only_a_settled_wall_gives_a_reach(survey, own_wall, rail.position, height, verdict)
+  if verdict is :reach(reach, basis) {
+    prove own_wall.look_up(height, survey.limits) == :known(basis)
+    gap = exact_gap(survey.axes, own_wall, rail.position, basis, height)
+    prove is_rounded(:clear_by(reach), gap, denominator(basis))
+    prove reach.units == nearest_tenth(gap, denominator(basis))
+  }
+}
+
 // Returns none if the bracket has no reach, or none of the rail's types covers it.
 pub fn Rail.type_for(self, bracket: Bracket) -> read BracketType? {
   claim (result is not none)

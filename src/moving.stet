@@ -1,0 +1,136 @@
+// Proves that a rail which is moved as advised has no clash and no NO FIT.
+part of advice
+
+// Whether the advice allows that move. An axis that needs none has to stay where it is.
+spec fn follows(advice: Advice, toward: Wall, distance: Int) -> Bool {
+  match advice {
+    :stay => distance == 0
+    :move(move) => toward == move.toward and allows(move, distance)
+    :no_move_fits => false
+  }
+}
+
+// Whether the positions, as a sheet would write them, are that far apart on the wall's axis.
+spec fn is_moved(axes: Axes, from: Point, to: Point, toward: Wall, distance: Int) -> Bool {
+  step = to.along(toward.axis).units - from.along(toward.axis).units
+  step == if wall_ahead(axes, toward.axis, 1) == toward { distance } else { -distance }
+}
+
+proof fn whole_tenths_round_alike(gap: Int, divisor: Int, tenths: Int) {
+  require divisor > 0
+
+  claim nearest_tenth(gap + tenths * divisor, divisor) == nearest_tenth(gap, divisor) + tenths
+}
+
+proof fn a_gap_moves_with_its_rail(
+  survey: Survey,
+  rail: Rail,
+  placed: Rail,
+  toward: Wall,
+  distance: Size,
+  height: Length,
+) {
+  require placed.wall == rail.wall and placed.plumb == rail.plumb and rail.wall.axis == toward.axis
+  require is_moved(survey.axes, rail.position, placed.position, toward, distance)
+
+  claim match settled_gap(survey, rail, height) {
+    some(gap) => settled_gap(survey, placed, height) is some(after)
+      and after == moved(gap, rail.wall == toward, distance)
+    none => settled_gap(survey, placed, height) is none
+  }
+
+  own_wall = survey.profile_of(rail.wall, rail.plumb)
+  if own_wall.look_up(height, survey.limits) is :known(basis) {
+    before = exact_gap(survey.axes, own_wall, rail.position, basis, height)
+    change = moved(0, rail.wall == toward, distance)
+    prove exact_gap(survey.axes, own_wall, placed.position, basis, height)
+      == before + change * denominator(basis)
+    whole_tenths_round_alike(before, denominator(basis), change)
+  }
+}
+
+// Asking whether a move fits is the same as making it, and asking whether the rail fits there.
+proof fn a_move_is_judged_where_it_ends(
+  survey: Survey,
+  rail: Rail,
+  placed: Rail,
+  toward: Wall,
+  distance: Size,
+) {
+  require placed == Rail { ..rail, position: placed.position }
+  require is_moved(survey.axes, rail.position, placed.position, toward, distance)
+
+  claim rail_fits(survey, rail, toward, distance) == rail_fits(survey, placed, toward, 0)
+
+  prove stays_clear(survey, rail, toward, distance) == stays_clear(survey, placed, toward, 0)
+
+  if rail.wall.axis == toward.axis {
+    prove every height in rail.bracket_heights {
+      match settled_gap(survey, rail, height) {
+        some(gap) => settled_gap(survey, placed, height) is some(after)
+          and after == moved(gap, rail.wall == toward, distance)
+        none => settled_gap(survey, placed, height) is none
+      }
+    } by {
+      a_gap_moves_with_its_rail(survey, rail, placed, toward, distance, height)
+    }
+  }
+}
+
+spec fn has_no_clash_or_misfit(assessment: Assessment) -> Bool {
+  assessment.landing_clashes.is_empty()
+    and assessment.brackets.all(bracket => bracket.verdict is not :clash(_))
+    and covers_every_reach(assessment)
+}
+
+// The advice and the tables agree on what it is to fit.
+proof fn fitting_is_what_the_tables_show(survey: Survey, rail: Rail, across: Wall, along: Wall) {
+  require across.axis == :x and along.axis == :y
+
+  claim (rail_fits(survey, rail, across, 0) and rail_fits(survey, rail, along, 0))
+    == has_no_clash_or_misfit(survey.assess(rail))
+
+  assessment = survey.assess(rail)
+  prove (stays_clear(survey, rail, across, 0) and stays_clear(survey, rail, along, 0))
+    == assessment.landing_clashes.is_empty()
+  if assessment.landing_clashes.is_empty() {
+    prove every i, height in rail.bracket_heights {
+      match settled_gap(survey, rail, height) {
+        some(gap) => assessment.brackets[i].verdict is :reach(reach, _) and reach.units == gap
+        none => assessment.brackets[i].verdict is not :reach(_, _)
+      }
+    } by {
+      a_clear_rail_reaches_its_settled_gaps(survey, rail, i)
+    }
+  }
+}
+
+// A move on each axis fits exactly when the rail's report would then have no clash and no NO FIT.
+// So the advice passes over no shorter move that would do, and any that it allows is safe.
+pub proof fn the_advised_moves_mend_every_rail(
+  survey: Survey,
+  rails: [Rail],
+  rail: Rail,
+  placed: Rail,
+  across: Wall,
+  distance_across: Size,
+  along: Wall,
+  distance_along: Size,
+) {
+  require rails.has(rail) and placed == Rail { ..rail, position: placed.position }
+  require across.axis == :x and along.axis == :y
+  require is_moved(survey.axes, rail.position, placed.position, across, distance_across)
+  require is_moved(survey.axes, rail.position, placed.position, along, distance_along)
+
+  claim (rail_fits(survey, rail, across, distance_across)
+      and rail_fits(survey, rail, along, distance_along))
+    == has_no_clash_or_misfit(survey.assess(placed))
+  claim if follows(advise(survey, rails, :x), across, distance_across)
+      and follows(advise(survey, rails, :y), along, distance_along) {
+    has_no_clash_or_misfit(survey.assess(placed))
+  }
+
+  a_move_is_judged_where_it_ends(survey, rail, placed, across, distance_across)
+  a_move_is_judged_where_it_ends(survey, rail, placed, along, distance_along)
+  fitting_is_what_the_tables_show(survey, placed, across, along)
+}
