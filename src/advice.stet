@@ -3,14 +3,15 @@
 // Trying moves in turn could take a billion steps. So each wall and each bracket rules out whole
 // stretches of moves, and the advice is the first stretch that's left. Stretches are in tenths of a
 // millimeter.
-part moving
+part mirrored_advice, moving
 
 import ./catalog { BracketType, has_type_for }
 import ./fit { denominator, exact_gap, gap_at_landing, nearest_tenth }
 import ./shaft { Axes, Axis, Gap, Length, Mm, Point, Wall, max_length, wall_ahead }
 import ./stretch { Stretch, cover, is_covered, is_in, is_within, uncovered }
 import ./survey {
-  Assessment, Rail, Survey, a_clear_rail_reaches_its_settled_gaps, covers_every_reach, settled_gap,
+  Assessment, Rail, Survey, a_clear_rail_reaches_its_settled_gaps, covers_every_reach, is_same_rail,
+  is_same_shaft, settled_gap, settled_gaps_are_equal,
 }
 
 // It has no `furthest` if nothing ends it.

@@ -36,7 +36,7 @@ spec fn is_same_wall(axes: Axes, other: Axes, profile: Profile, rewritten: Profi
     }
 }
 
-spec fn is_same_shaft(survey: Survey, rewritten: Survey) -> Bool {
+pub spec fn is_same_shaft(survey: Survey, rewritten: Survey) -> Bool {
   rewritten.limits == survey.limits
     and rewritten.profiles.size == survey.profiles.size
     and every i, profile in survey.profiles {
@@ -205,5 +205,71 @@ pub proof fn directions_make_no_difference(
   if wall_a.look_up(height, a.limits) is :known(:estimated(span_a))
       and wall_b.look_up(height, b.limits) is :known(:estimated(span_b)) {
     same_estimates_are_borne_out(a, b, wall_a, wall_b, span_a, span_b)
+  }
+}
+
+pub spec fn is_same_rail(a: Survey, b: Survey, rail: Rail, rewritten: Rail) -> Bool {
+  rewritten.wall == rail.wall
+    and rewritten.bracket_heights == rail.bracket_heights
+    and rewritten.types == rail.types
+    and is_same_point(a.axes, b.axes, rail.position, rewritten.position)
+    and is_same_wall(
+      a.axes,
+      b.axes,
+      a.profile_of(rail.wall, rail.plumb),
+      b.profile_of(rewritten.wall, rewritten.plumb),
+    )
+}
+
+pub proof fn directions_change_no_type(
+  a: Survey,
+  b: Survey,
+  rail_a: Rail,
+  rail_b: Rail,
+  index: Size,
+) {
+  require is_same_shaft(a, b) and is_same_rail(a, b, rail_a, rail_b)
+  require index < rail_a.bracket_heights.size
+
+  claim rail_a.type_for(a.assess(rail_a).brackets[index])
+    == rail_b.type_for(b.assess(rail_b).brackets[index])
+
+  wall_a = a.profile_of(rail_a.wall, rail_a.plumb)
+  wall_b = b.profile_of(rail_b.wall, rail_b.plumb)
+  directions_make_no_difference(
+    a, b, wall_a, wall_b, rail_a.position, rail_b.position, rail_a.bracket_heights, index,
+  )
+  prove are_alike(
+    a.assess(rail_a).brackets[index].verdict,
+    b.assess(rail_b).brackets[index].verdict,
+  )
+}
+
+pub proof fn settled_gaps_are_equal(
+  a: Survey,
+  b: Survey,
+  rail_a: Rail,
+  rail_b: Rail,
+  height: Length,
+) {
+  require is_same_shaft(a, b) and is_same_rail(a, b, rail_a, rail_b)
+
+  claim settled_gap(a, rail_a, height) == settled_gap(b, rail_b, height)
+
+  wall_a = a.profile_of(rail_a.wall, rail_a.plumb)
+  wall_b = b.profile_of(rail_b.wall, rail_b.plumb)
+  same_readings_are_used(a.axes, b.axes, wall_a, wall_b, a.limits, height)
+  if wall_a.look_up(height, a.limits) is :known(basis_a)
+      and wall_b.look_up(height, b.limits) is :known(basis_b) {
+    gaps_are_equal(
+      a.axes, b.axes, wall_a, wall_b, rail_a.position, rail_b.position, basis_a, basis_b, height,
+    )
+    neighbors_are_the_basis(wall_a, a.limits, height, basis_a)
+    neighbors_are_the_basis(wall_b, b.limits, height, basis_b)
+    if basis_a is :estimated(span_a) and basis_b is :estimated(span_b) {
+      same_estimates_are_borne_out(a, b, wall_a, wall_b, span_a, span_b)
+    }
+
+    prove is_settled(a, wall_a, height) == is_settled(b, wall_b, height)
   }
 }

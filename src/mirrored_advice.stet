@@ -1,0 +1,97 @@
+// Proves that the advice is the same whichever way a sheet calls positive.
+part of advice
+
+proof fn a_rail_fits_alike(
+  a: Survey,
+  b: Survey,
+  rail_a: Rail,
+  rail_b: Rail,
+  toward: Wall,
+  distance: Size,
+) {
+  require is_same_shaft(a, b) and is_same_rail(a, b, rail_a, rail_b)
+
+  claim rail_fits(a, rail_a, toward, distance) == rail_fits(b, rail_b, toward, distance)
+
+  prove every height in rail_a.bracket_heights {
+    settled_gap(a, rail_a, height) == settled_gap(b, rail_b, height)
+  } by {
+    settled_gaps_are_equal(a, b, rail_a, rail_b, height)
+  }
+
+  prove every i, profile in a.profiles {
+    every j, reading in profile.readings {
+      gap_at_landing(a.axes, profile, rail_a.position, reading)
+        == gap_at_landing(b.axes, b.profiles[i], rail_b.position, b.profiles[i].readings[j])
+    }
+  }
+
+  prove stays_clear(a, rail_a, toward, distance) == stays_clear(b, rail_b, toward, distance)
+}
+
+spec fn are_same_rails(a: Survey, b: Survey, rails_a: [Rail], rails_b: [Rail]) -> Bool {
+  rails_a.size == rails_b.size and every i, rail in rails_a { is_same_rail(a, b, rail, rails_b[i]) }
+}
+
+proof fn all_rails_fit_alike(
+  a: Survey,
+  b: Survey,
+  rails_a: [Rail],
+  rails_b: [Rail],
+  toward: Wall,
+  distance: Size,
+) {
+  require is_same_shaft(a, b) and are_same_rails(a, b, rails_a, rails_b)
+
+  claim fits(a, rails_a, toward, distance) == fits(b, rails_b, toward, distance)
+
+  prove every i, rail in rails_a {
+    rail_fits(a, rail, toward, distance) == rail_fits(b, rails_b[i], toward, distance)
+  } by {
+    a_rail_fits_alike(a, b, rail, rails_b[i], toward, distance)
+  }
+}
+
+proof fn first_moves_are_equal(
+  a: Survey,
+  b: Survey,
+  rails_a: [Rail],
+  rails_b: [Rail],
+  toward: Wall,
+) {
+  require is_same_shaft(a, b) and are_same_rails(a, b, rails_a, rails_b)
+
+  claim first_move(a, rails_a, toward) == first_move(b, rails_b, toward)
+
+  // If the two differed, it would show at one of their ends.
+  if first_move(a, rails_a, toward) is some(move) {
+    all_rails_fit_alike(a, b, rails_a, rails_b, toward, move.shortest.units)
+    if move.furthest is some(furthest) {
+      all_rails_fit_alike(a, b, rails_a, rails_b, toward, furthest.units + 1)
+    }
+  }
+
+  if first_move(b, rails_b, toward) is some(move) {
+    all_rails_fit_alike(a, b, rails_a, rails_b, toward, move.shortest.units)
+    if move.furthest is some(furthest) {
+      all_rails_fit_alike(a, b, rails_a, rails_b, toward, furthest.units + 1)
+    }
+  }
+}
+
+pub proof fn directions_change_no_advice(
+  a: Survey,
+  b: Survey,
+  rails_a: [Rail],
+  rails_b: [Rail],
+  axis: Axis,
+) {
+  require is_same_shaft(a, b) and are_same_rails(a, b, rails_a, rails_b)
+
+  claim advise(a, rails_a, axis) == advise(b, rails_b, axis)
+
+  first_moves_are_equal(a, b, rails_a, rails_b, :left)
+  first_moves_are_equal(a, b, rails_a, rails_b, :right)
+  first_moves_are_equal(a, b, rails_a, rails_b, :front)
+  first_moves_are_equal(a, b, rails_a, rails_b, :back)
+}
