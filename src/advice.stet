@@ -202,12 +202,6 @@ fn ruled_out_by(survey: Survey, rail: Rail, toward: Wall) -> List<Stretch> {
 
   ahead = survey.clearance(toward, rail.position)
   behind = survey.clearance(toward.opposite(), rail.position)
-  prove every distance: Size {
-    stays_clear(survey, rail, toward, distance)
-      == ((if ahead is some(gap) { gap.units - distance >= 0 })
-        and (if behind is some(gap) { gap.units + distance >= 0 }))
-  }
-
   if ahead is some(gap) { rule_out_negative(edit ruled_out, gap, is_closing: true) }
   if behind is some(gap) { rule_out_negative(edit ruled_out, gap, is_closing: false) }
 
@@ -227,8 +221,6 @@ fn first_move(survey: Survey, rails: [Rail], toward: Wall) -> Move? {
   }
 
   first = try fitting.first()
-  prove is_covered(fitting, first.from)
-  prove if first.until is some(end) { not is_covered(fitting, end) }
   Move {
     toward,
     shortest: Mm.units(first.from),

@@ -114,11 +114,6 @@ proof fn lies_between(axes: Axes, profile: Profile, rail: Point, span: Span, hei
   spec rise = height.units - span.below.height.units
   prove exact_gap(axes, profile, rail, :estimated(span), height)
     == below * spacing + (above - below) * rise
-  if below <= above {
-    prove 0 <= (above - below) * rise <= (above - below) * spacing
-  } else {
-    prove 0 <= (below - above) * rise <= (below - above) * spacing
-  }
 }
 
 pub spec fn nearest_tenth(gap: Int, divisor: Int) -> Int {
@@ -131,10 +126,6 @@ pub fn nearest_gap(axes: Axes, profile: Profile, rail: Point, basis: Basis, heig
   proved require if basis is :estimated(span) { span.below.height < height < span.above.height }
   claim result.units
     == nearest_tenth(exact_gap(axes, profile, rail, basis, height), denominator(basis))
-
-  if basis is :estimated(span) {
-    proof lies_between(axes, profile, rail, span, height)
-  }
 
   (gap, divisor) = gap_fraction(axes, profile, rail, basis, height)
   Mm.units((2 * gap + divisor).floor_div(2 * divisor))

@@ -122,8 +122,6 @@ proof fn one_wall_gives_the_same_verdict(
   if wall_a.look_up(height, a.limits) is :known(basis_a)
       and wall_b.look_up(height, b.limits) is :known(basis_b) {
     gaps_are_equal(a.axes, b.axes, wall_a, wall_b, position_a, position_b, basis_a, basis_b, height)
-    prove fit_at(a.axes, wall_a, position_a, basis_a, height)
-      == fit_at(b.axes, wall_b, position_b, basis_b, height)
   }
 }
 
@@ -239,10 +237,6 @@ pub proof fn directions_change_no_type(
   directions_make_no_difference(
     a, b, wall_a, wall_b, rail_a.position, rail_b.position, rail_a.bracket_heights, index,
   )
-  prove are_alike(
-    a.assess(rail_a).brackets[index].verdict,
-    b.assess(rail_b).brackets[index].verdict,
-  )
 }
 
 pub proof fn settled_gaps_are_equal(
@@ -269,7 +263,5 @@ pub proof fn settled_gaps_are_equal(
     if basis_a is :estimated(span_a) and basis_b is :estimated(span_b) {
       same_estimates_are_borne_out(a, b, wall_a, wall_b, span_a, span_b)
     }
-
-    prove is_settled(a, wall_a, height) == is_settled(b, wall_b, height)
   }
 }

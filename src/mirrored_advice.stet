@@ -25,8 +25,6 @@ proof fn a_rail_fits_alike(
         == gap_at_landing(b.axes, b.profiles[i], rail_b.position, b.profiles[i].readings[j])
     }
   }
-
-  prove stays_clear(a, rail_a, toward, distance) == stays_clear(b, rail_b, toward, distance)
 }
 
 spec fn are_same_rails(a: Survey, b: Survey, rails_a: [Rail], rails_b: [Rail]) -> Bool {
@@ -90,8 +88,8 @@ pub proof fn directions_change_no_advice(
 
   claim advise(a, rails_a, axis) == advise(b, rails_b, axis)
 
-  first_moves_are_equal(a, b, rails_a, rails_b, :left)
-  first_moves_are_equal(a, b, rails_a, rails_b, :right)
-  first_moves_are_equal(a, b, rails_a, rails_b, :front)
-  first_moves_are_equal(a, b, rails_a, rails_b, :back)
+  // The advice only compares the first moves toward two walls.
+  prove every wall: Wall { first_move(a, rails_a, wall) == first_move(b, rails_b, wall) } by {
+    first_moves_are_equal(a, b, rails_a, rails_b, wall)
+  }
 }

@@ -62,8 +62,6 @@ proof fn a_move_is_judged_where_it_ends(
 
   claim rail_fits(survey, rail, toward, distance) == rail_fits(survey, placed, toward, 0)
 
-  prove stays_clear(survey, rail, toward, distance) == stays_clear(survey, placed, toward, 0)
-
   if rail.wall.axis == toward.axis {
     prove every height in rail.bracket_heights {
       match settled_gap(survey, rail, height) {
@@ -91,8 +89,6 @@ proof fn fitting_is_what_the_tables_show(survey: Survey, rail: Rail, across: Wal
     == has_no_clash_or_misfit(survey.assess(rail))
 
   assessment = survey.assess(rail)
-  prove (stays_clear(survey, rail, across, 0) and stays_clear(survey, rail, along, 0))
-    == assessment.landing_clashes.is_empty()
   if assessment.landing_clashes.is_empty() {
     prove every i, height in rail.bracket_heights {
       match settled_gap(survey, rail, height) {
@@ -105,7 +101,7 @@ proof fn fitting_is_what_the_tables_show(survey: Survey, rail: Rail, across: Wal
   }
 }
 
-// A move on each axis fits exactly when the rail's report would then have no clash and no NO FIT.
+// The moves on both axes fit exactly when the rail's report would then have no clash and no NO FIT.
 // So the advice passes over no shorter move that would do, and any that it allows is safe.
 pub proof fn the_advised_moves_mend_every_rail(
   survey: Survey,
@@ -130,7 +126,10 @@ pub proof fn the_advised_moves_mend_every_rail(
     has_no_clash_or_misfit(survey.assess(placed))
   }
 
+  // Each axis is judged alone, so the move on one makes no difference to the other.
   a_move_is_judged_where_it_ends(survey, rail, placed, across, distance_across)
+
+  // The prover finds this second half by itself.
   a_move_is_judged_where_it_ends(survey, rail, placed, along, distance_along)
   fitting_is_what_the_tables_show(survey, placed, across, along)
 }

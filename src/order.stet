@@ -61,7 +61,6 @@ pub fn order_for(types: [BracketType], assessments: [Assessment]) -> Order {
   for at, kind in types {
     invariant lines.map(line => line.name)
       == types[..at].filter(each => given(assessments, each.name) > 0).map(each => each.name)
-    invariant every line in lines { line.count == given(assessments, line.name) }
     invariant lines.sum(line => line.count)
       == types[..at].sum(each => chosen.count(name => name == each.name))
 

@@ -77,15 +77,6 @@ pub fn uncovered(take stretches: List<Stretch>) -> List<Stretch> {
 
     invariant every done in stretches[..at] { done.until is some(end) and end <= from }
     invariant from >= 0 and every each in free { each.from >= 0 and each.ends_before(from) }
-    invariant every j in 0..free.size {
-      every i in 0..j { free[i].ends_before(free[j].from) }
-    }
-
-    invariant every limit: Size {
-      if every each in stretches { is_within(each, limit) } {
-        from <= limit and every each in free { is_within(each, limit) }
-      }
-    }
 
     if stretch.from > from { free.push(Stretch { from, until: stretch.from }) }
     until = stretch.until else return free

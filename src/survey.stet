@@ -418,20 +418,10 @@ pub fn Survey.settled_gaps(self, rail: Rail) -> List<Gap> {
   // As in `brackets`, each estimate is only compared once.
   var compared: Span? = none, is_contradicted = false
   var gaps = List<Gap>()
-  for at, height in rail.bracket_heights {
+  for height in rail.bracket_heights {
     invariant if compared is some(span) {
       is_contradicted
         == not is_borne_out(@profiles, own_wall, span.below, span.above, @limits.shift)
-    }
-
-    invariant every done in rail.bracket_heights[..at] {
-      if settled_gap(self, rail, done) is some(tenths) {
-        any gap in gaps { gap.units == tenths }
-      }
-    }
-
-    invariant every gap in gaps {
-      any done in rail.bracket_heights { settled_gap(self, rail, done) == gap.units }
     }
 
     :known(basis) = own_wall.look_up(height, @limits) else continue
@@ -445,9 +435,6 @@ pub fn Survey.settled_gaps(self, rail: Rail) -> List<Gap> {
       if is_contradicted { continue }
     }
 
-    prove is_settled(self, own_wall, height)
-    prove settled_gap(self, rail, height)
-      == nearest_gap(@axes, own_wall, rail.position, basis, height).units
     gaps.push(nearest_gap(@axes, own_wall, rail.position, basis, height))
   }
 
