@@ -168,6 +168,9 @@ fn allowed_types(draft: Draft, plan: RailPlan) -> List<BracketType> {
         and (plan.type_names.is_empty() or plan.type_names.any(name => name.value == kind.name)))
   }
 
+  // They stay in their declared order, which settles a tie.
+  claim result == draft.types.map(each => each.value).filter(kind => result.has(kind))
+
   names = plan.type_names
   draft.types
     .map(each => each.value)
@@ -190,6 +193,16 @@ spec fn is_same_rail(draft: Draft, plan: RailPlan, rail: Rail) -> Bool {
 fn rail_of(draft: Draft, plan: RailPlan) -> Rail {
   proved require draft.plumbs.any(plumb => plumb.value.name == plan.heading.plumb)
   claim is_same_rail(draft, plan, result)
+  claim if plan.type_names.all(name => draft.types.any(each => each.value.name == name.value)) {
+    result.types.is_empty() == draft.types.is_empty()
+  }
+
+  // The first type that the rail names is one that it allows.
+  prove every each in draft.types {
+    if plan.type_names.is_empty() or plan.type_names[0].value == each.value.name {
+      allowed_types(draft, plan).has(each.value)
+    }
+  }
 
   heading = plan.heading
   Rail {
