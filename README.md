@@ -1,6 +1,6 @@
 # shaft-survey
 
-Checks an elevator shaft survey sheet, and prints how far each rail bracket has to reach from wall to rail. It refuses wrongly signed readings, asks for another measurement where an estimate would be unsafe, and reports rails that would sit inside a wall.
+Checks an elevator shaft survey sheet, and prints how far each rail bracket has to reach from wall to rail. It refuses wrongly signed readings, asks for another measurement where an estimate would be unsafe, and reports rails that would sit inside a wall. If the sheet declares bracket types, it also chooses one for each bracket, lists the order, and says how to move the rails so that they all fit.
 
     stet build
     tmp/main examples/mill-street.txt
@@ -53,6 +53,8 @@ Every number is in millimeters, with at most one decimal place, and within 10 km
 | `WALL OFFSET from PLUMB` | The signed offset from the plumb line to the wall. With no sign, it's positive. |
 | `rail NAME x LENGTH y LENGTH wall WALL from PLUMB` | Where a rail goes, the wall that it's fixed to, and the plumb line whose readings of that wall to use. |
 | `brackets HEIGHT HEIGHT ...` | The bracket heights of the rail above, on as many lines as you like. |
+| `type NAME from LENGTH to LENGTH` | A type of bracket, and the reaches that it covers, both ends included. Neither end may be negative, nor the first above the second. It may go anywhere. |
+| `use NAME NAME ...` | The only types that the rail above may use, on as many lines as you like. A rail without it may use any. |
 
 A rail is treated as a point, so give the position of its back, where the bracket meets it. Its width and any running clearance aren't checked. A wall is only checked for a clash at the heights where it was measured or may be estimated.
 
@@ -93,11 +95,44 @@ A refused sheet gets no report. Its problems go to standard error, as here, wher
 
 | Exit code | Meaning |
 |-|-|
-| 0 | Every bracket has a reach, and nothing clashes. |
-| 1 | A rail clashes, or a measurement is needed. |
+| 0 | Every bracket has a reach, none says NO FIT, and nothing clashes. |
+| 1 | A rail clashes, a measurement is needed, or a bracket says NO FIT. |
 | 2 | The sheet was refused or couldn't be read, or the command line is wrong. |
 | 3 | The report couldn't be written. |
 | 141 | The report was piped to a program that stopped reading it. |
+
+## Types, the order and moving the rails
+
+All of this applies only to a sheet that declares a type. With these two lines added to the sample:
+
+    type S from 5 to 90
+    type M from 80 to 165
+
+each table gets a Type column, and the summary is followed by the order and any advice:
+
+    Rail car-left at x -850.0, y 700.0, fixed to the left wall (plumb line A)
+      Height    Reach  Type    Notes
+         0.0    162.0  M       measured at landing G
+      2500.0    168.3  NO FIT  estimated between landings G and 1
+      5000.0  MEASURE          take a reading here: shift 20.5 is over 15.0 between landings 1 and 2
+    ...
+    To order: 2 of S, 1 of M. Brackets left out: 4.
+    Move all the rails toward the left by 6.9 to 149.5.
+
+A bracket gets the allowed type that covers its printed reach with the most to spare, measured to the nearer end of the range. A tie goes to the type that's declared first. If none covers it, it says NO FIT.
+
+The order lists the types in their declared order, without those that no bracket got, or says `nothing`. The brackets left out are those that say CLASH, MEASURE or NO FIT.
+
+The rails all move together, and the plumb lines stay. Each axis is judged alone, in steps of 0.1 mm. A move fits if afterwards no reading of that axis's two walls puts any rail inside one, and every bracket that's fixed to those walls has a type. Brackets that say CLASH count too, but none that would say MEASURE if nothing clashed.
+
+| The advice for an axis | Meaning |
+|-|-|
+| Nothing | It fits with no move. |
+| `Move all the rails toward the left by 21.9 to 138.1.` | 21.9 is the shortest move that fits, and so does every step from there to 138.1, but not the next. If both directions tie, it takes the right, or the back. |
+| `Move all the rails toward the front by 2.5 or more.` | Nothing on the sheet ends the move. A wall with no readings isn't checked, so it may still be in the way. |
+| `No move toward the left or right makes all the rails fit.` | No move of any length fits. |
+
+This is only advice: the tables and the order use the sheet's positions. So run the sheet again with the new positions before you order. A move answers no MEASURE.
 
 ## What's proved, and what's tested
 
@@ -106,13 +141,14 @@ These are proved for every sheet.
 **Reading the sheet**
 
 - Each line that's accepted is read as what it says, with its own line number and its numbers' signs. Only blank lines and comments are skipped.
-- Each reading goes with the landing above it, and each bracket with the rail above it.
+- Each reading goes with the landing above it, and each bracket and `use` name with the rail above it.
 - The calculation gets every reading of the sheet, with its sign, height, wall and plumb line, and no others. It also gets the sheet's directions, limits, plumb lines and rails, and each rail's bracket heights from the bottom up.
+- Each rail is allowed just the types that it names, or all of them if it names none, with their declared ranges and order.
 - A rail's reaches come from the readings of its own wall from its own plumb line, with none left out.
 
 **Refusing it**
 
-- Once its lines have been read and are in place, a sheet is accepted exactly when nothing is missing or repeated, every plumb line is declared, and every reading points at its wall.
+- Once its lines have been read and are in place, a sheet is accepted exactly when nothing is missing or repeated, every plumb line and type is declared, and every reading points at its wall.
 - Its refusal lists the line of every reading that's zero, or that goes against the direction declared for its axis, whatever else is missing or repeated. The sign check lists no other line.
 
 **Reaches and clashes**
@@ -126,10 +162,18 @@ These are proved for every sheet.
 - A rail's clashes at landings are all the readings that put it inside a wall, and no others, each with its wall, plumb line, landing and exact depth. If it has none, no estimate between landings puts it inside one either.
 - Reversing either axis in the readings and positions changes no bracket's reach, nor whether it gets a reach, a clash or a request.
 
+**Types, the order and the advice**
+
+- A bracket gets a type exactly when it has a reach that one of its rail's types covers. It gets the one with the most to spare, and the first declared on a tie.
+- The order has each type that some bracket got, in declared order, with the number of brackets that got it. The brackets left out are those with no type, and together they add up to all the brackets.
+- An axis gets no advice exactly when it fits with no move, and "No move" exactly when no move fits. Otherwise it gets the shortest move that fits, toward the right or back on a tie. Every step of its range fits, and the step after its end doesn't. This covers moves of up to seven billion kilometers.
+- A rail that's moved as advised on both axes, by any amounts in the ranges, has no clash and no NO FIT. In fact, two moves fit a rail exactly when its verdicts would then show neither. This covers the positions that a sheet can hold, within 10 km of zero.
+- Reversing either axis in the readings and positions changes no bracket's type, and so nothing in the order, and no advice.
+
 **The run**
 
 - The command tries to print a report exactly when the sheet is accepted, and it's made from the verdicts of all that sheet's rails.
-- Once the report is written, the exit code is 0 if every bracket's wall is known, no reading contradicts a bracket's estimate and no reading puts any rail inside a wall, and 1 otherwise. A refused sheet gives 2, and a report that can't be written gives 3, unless a closed pipe ends the run first. Nothing else gives 0 or 1, apart from a request such as `--help`.
+- Once the report is written, the exit code is 0 if every bracket's wall is known, no reading contradicts a bracket's estimate, no reading puts any rail inside a wall and, on a sheet with types, every reach has one. It's 1 otherwise. A refused sheet gives 2, and a report that can't be written gives 3, unless a closed pipe ends the run first. Nothing else gives 0 or 1, apart from a request such as `--help`.
 - No sheet can make the command panic, by an overflow or in any other way. Running out of memory isn't covered.
 
 The proofs stop at the text on either side. These are only tested:
@@ -137,9 +181,9 @@ The proofs stop at the text on either side. These are only tested:
 - That a well-written line is accepted, and that a number such as `3.200` or `3,200` is refused.
 - That an unusual line ending can't join two lines, or hide one in a comment.
 - Printing a refusal, and the lines that it names for anything but a wrong sign.
-- Turning the verdicts into the report's rows, notes and summary.
+- Turning the verdicts into the report's rows, notes and summary, and printing the types, the order and the advice.
 - That when two readings at one landing are equally far off an estimate, the note names the plumb line that's declared first.
-- That a whole sheet, rewritten with an axis reversed, gives the same dimensions.
+- That a whole sheet, rewritten with an axis reversed, gives the same dimensions, types, order and advice.
 - The exit code for a wrong command line, or for a file that can't be read.
 
-The tests compare the command's report and exit code with a separate plain model, on generated shafts with up to four rails, of which none, some or all are in trouble. They also run a sheet of 20,000 landings, and one where 400,000 brackets share an estimate with 200,000 other readings inside it. No rule relies on a check at run time.
+The tests compare the command's report and exit code with a separate plain model, on generated shafts with up to four rails, of which none, some or all are in trouble. For types and advice, the model tries every type and every move in turn, and one test makes the advised moves and runs the sheet again. They also run a sheet of 20,000 landings, one where 400,000 brackets share an estimate with 200,000 other readings inside it, and two with some 50 types and up to 400,000 different reaches, whose shortest moves are about 1 and 9 km. No rule relies on a check at run time.

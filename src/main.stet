@@ -18,9 +18,8 @@ const exit_output_lost: u8 = 3
 
 // Checks an elevator shaft survey sheet, and prints how far each rail bracket has to reach.
 //
-// Exits with 0 if every bracket has a reach, 1 if a rail clashes, a measurement is needed or no
-// type fits a bracket, 2 if the sheet is refused or can't be read, and 3 if the report can't be
-// written.
+// Exits with 0 if every bracket can go in, 1 if a rail clashes, a measurement is needed or no type
+// fits a bracket, 2 if the sheet is refused or can't be read, and 3 if the report can't be written.
 data Options {
   sheet: cli.FileOrDash,  // the survey sheet, or - for standard input
 }
