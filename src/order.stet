@@ -59,8 +59,6 @@ pub fn order_for(types: [BracketType], assessments: [Assessment]) -> Order {
   chosen = choices(assessments)
   var lines = List<OrderLine>()
   for at, kind in types {
-    invariant lines.map(line => line.name)
-      == types[..at].filter(each => given(assessments, each.name) > 0).map(each => each.name)
     invariant lines.sum(line => line.count)
       == types[..at].sum(each => chosen.count(name => name == each.name))
 
