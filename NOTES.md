@@ -1,7 +1,7 @@
 # Notes
 
 ## Open questions about the spec
-None.
+- What should the advice say when a pinned rail itself clashes or has a NO FIT? The ticket for `pinned` judges a move on the unpinned rails alone. That would advise a move, or none, and leave the pinned rail's trouble in place, against rule 10. So rule 10 is kept: an axis on which a pinned rail doesn't fit where it stands says "No move", even if the unpinned rails fit or could be moved to fit. To have a move for them there, rule 10 would have to be limited to the unpinned rails.
 
 ## Rules that must always hold
 1. A reading whose sign puts a wall on the wrong side is refused with its line number. It's never flipped, and its sheet gives no dimensions.
@@ -14,6 +14,8 @@ None.
 8. Comparing an estimate with other readings never hides a clash, and never changes a reach that's still given.
 9. A bracket only gets a type that its rail allows and that covers its reach. The order and the brackets left out add up to all my brackets.
 10. Unless an axis says "No move", making the advised moves, by any amounts in their ranges, leaves no clash and no NO FIT.
+11. Pinning a rail changes no table, summary, order or exit code.
+12. I'm never advised to move a pinned rail.
 
 ## Other rules
 - A reading of zero is refused.
@@ -36,11 +38,12 @@ None.
 - Types are matched with the printed reach, both for the tables and after a move. Clashes are judged exactly.
 - A move ignores a CLASH bracket whose estimate is contradicted, since it would say MEASURE once the rail is clear.
 - Every rail has to clear an axis's two walls after a move, whichever wall it's fixed to. A wall with no readings never ends a move.
+- A pinned rail is judged where it stands, on each axis alone, by the same two tests as a rail that moves. If it passes them, it never ends a move, even one that takes another rail onto it or past it.
 - An axis gets its advice even if the other says "No move".
 - Rails are reported in the sheet's order, and brackets from the bottom up.
-- Lines may come in any order, except that readings go under their landing, and `brackets` and `use` under their rail. A `type` line among them doesn't end that landing or rail.
+- Lines may come in any order, except that readings go under their landing, and `brackets`, `use` and `pinned` under their rail. A `type` line among them doesn't end that landing or rail.
 - A sheet is refused if it has no rail, has a rail with no brackets, or names a plumb line or a type that it doesn't declare. So `use` is refused on a sheet with no types. Names and keywords are case-sensitive.
-- A sheet is refused if it repeats a direction, a limit, a name, a landing's height, a reading at one landing, or a bracket height or a `use` name on one rail.
+- A sheet is refused if it repeats a direction, a limit, a name, a landing's height, a reading at one landing, or a bracket height, a `use` name or `pinned` on one rail.
 - A slip that leaves the sheet well formed is read as it stands, and README.md warns of that.
 - Problems come in three rounds: lines that can't be read, then lines that are out of place, then signs and everything else. A run lists all the problems of the first round that has any.
 - A sign is judged by the first direction that's declared for its axis. If there's none, only a reading of zero is listed as wrong.
