@@ -184,6 +184,7 @@ pub spec fn repeats_nothing(draft: Draft) -> Bool {
     and repeats_no_reading(draft.landings)
     and draft.rails.all(rail => rail.value.bracket_heights.all_distinct(each => each.value))
     and draft.rails.all(rail => rail.value.type_names.all_distinct(each => each.value))
+    and draft.rails.all(rail => rail.value.pins.size <= 1)
 }
 
 fn repetitions(draft: Draft) -> List<Problem> {
@@ -213,6 +214,7 @@ fn repetitions(draft: Draft) -> List<Problem> {
     + draft.rails.flat_map(rail => {
       repeats(rail.value.type_names, name => name, name => "this rail's use of {name}")
     })
+    + draft.rails.flat_map(rail => repeats(rail.value.pins, _ => 0, _ => "this rail's 'pinned'"))
 }
 
 fn unknown_plumb(draft: Draft, name: Str, line: Int) -> Problem? {

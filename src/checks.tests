@@ -134,3 +134,21 @@ test "`use` is refused on a sheet with no types" {
   expect complaints_after(["rail r x 0 y 0 wall left from A", "brackets 1", "use S"])
     == ["11: the sheet has no type named S"]
 }
+
+test "each rail may be pinned once, and a repeat is listed with the sheet's other problems" {
+  expect complaints_after([
+    "rail r x 0 y 0 wall left from A",
+    "pinned",
+    "brackets 1",
+    "rail q x 0 y 0 wall left from A",
+    "pinned",
+    "pinned",
+    "brackets 1 1",
+    "pinned",
+  ])
+    == [
+      "14: this rail's 'pinned' is already given on line 13",
+      "15: this rail's bracket at 1.0 is already given on line 15",
+      "16: this rail's 'pinned' is already given on line 13",
+    ]
+}

@@ -1,5 +1,5 @@
-// Sorts a sheet's statements by kind, with readings under their landings and brackets and `use`
-// names under their rails.
+// Sorts a sheet's statements by kind, with readings under their landings and brackets, `use`
+// names and pins under their rails.
 import ./catalog { BracketType }
 import ./profile { Plumb }
 import ./shaft { Length, Wall }
@@ -11,6 +11,7 @@ pub data RailPlan {
   heading: RailHeading,
   bracket_heights: List<Numbered<Length>> = [],
   type_names: List<Numbered<Text>> = [],
+  pins: List<Numbered<()>> = [],
 }
 
 // A sheet as it was written, which may still contradict itself.
@@ -34,7 +35,7 @@ spec fn are_in_place(statements: [Numbered<Statement>]) -> Bool {
   every at, statement in statements {
     match statement.value {
       :reading(_) => last_heading(statements[..at]) is some(:landing(_, _))
-      :brackets(_) | :use(_) => last_heading(statements[..at]) is some(:rail(_))
+      :brackets(_) | :use(_) | :pinned => last_heading(statements[..at]) is some(:rail(_))
       else => true
     }
   }
@@ -196,6 +197,11 @@ pub fn gather(statements: [Numbered<Statement>]) -> Draft {
         rail.value.type_names.append(names.map(value => Numbered { line, value }))
       } else {
         problems.push(Problem { line, message: "'use' has to be listed under its rail" })
+      }
+      :pinned => if section == :rail and edit draft.rails.last() is some(rail) {
+        rail.value.pins.push(Numbered { line, value: () })
+      } else {
+        problems.push(Problem { line, message: "'pinned' has to be listed under its rail" })
       }
     }
 

@@ -62,3 +62,19 @@ test "a `use` that's out of place is refused" {
     problems: [Problem { line: 1, .. }, Problem { line: 4, .. }],
   }
 }
+
+test "`pinned` goes before, among or after its rail's other lines, and ends nothing" {
+  var lines: List<Str> = ["brackets 1", "type S from 1 to 2", "use S", "brackets 2"]
+  at = each(0..=4)
+  lines.insert(at, "pinned")
+  draft = draft_of([rail_line, rail_line, lines.join("\n"), rail_line])
+  expect draft.rails.map(rail => rail.value.pins.map(pin => pin.line)) == [[], [3 + at], []]
+  expect draft.rails[1].value.bracket_heights.size == 2
+  expect draft.rails[1].value.type_names.size == 1
+}
+
+test "a `pinned` that's out of place is refused" {
+  expect draft_of(["pinned", rail_line, "landing G at 0", "pinned"]) fails Refusal {
+    problems: [Problem { line: 1, .. }, Problem { line: 4, .. }],
+  }
+}

@@ -557,6 +557,63 @@ test "types go by the printed reach, and a move ignores a contradicted bracket" 
   expect_report(sheet, 1, report)
 }
 
+// With the two limits, this takes up a sheet's first 15 lines.
+const four_walls = """
+  positive x right
+  positive y back
+  plumb A x 0 y 0
+  landing G at 0
+    left -1000 from A
+    right 1000 from A
+    front -150 from A
+    back 1650 from A
+  landing 1 at 3000
+    left -1006 from A
+    right 994 from A
+    front -150 from A
+    back 1644 from A
+  """
+
+test "a rail may be pinned on a sheet with no types, which gets no advice" with scenarios {
+  sheet = """
+    {four_walls}
+    rail car x -900 y 700 wall left from A
+      pinned
+      brackets 1500
+    rail weight x 997 y 1200 wall right from A
+      brackets 0
+    """
+  report = """
+    Rail car at x -900.0, y 700.0, fixed to the left wall (plumb line A), pinned
+      Height  Reach  Notes
+      1500.0  103.0  estimated between landings G and 1
+
+    Rail weight at x 997.0, y 1200.0, fixed to the right wall (plumb line A)
+      Height  Reach  Notes
+         0.0    3.0  measured at landing G
+      CLASH: the rail is 3.0 inside the right wall (plumb line A), measured at landing 1
+
+    Brackets with a reach: 2 of 2. Brackets to measure: 0. Rails that clash: 1.
+    """
+  expect_report(sheet, 1, report)
+}
+
+test "a `pinned` that's repeated, out of place or followed by a word is refused in its round"
+    with scenarios {
+  car = "rail car x -900 y 700 wall left from A"
+  (ending, complaint) = each(
+    ("{car}\npinned\nbrackets 0\npinned", "20: this rail's 'pinned' is already given on line 18"),
+    ("pinned\n{car}\nbrackets 0", "17: 'pinned' has to be listed under its rail"),
+    ("pinned\n{car}\npinned\npinned", "17: 'pinned' has to be listed under its rail"),
+    ("pinned\n{car}\npinned car", "19: expected 'pinned' with nothing after it"),
+  )
+  input = "limit spacing 4000\nlimit shift 15\n{four_walls}\ntype S from 40 to 110\n{ending}\n"
+  with_tool(() => {
+    expect run_command("-", input: input)
+      == CommandResult { exit_code: 2, stderr: "shaft-survey: line {complaint}\n" }
+  })
+}
+
 // The rest compares the command with a plain model, on generated shafts. The model works in whole
 // tenths of a millimeter, with right and back positive, and its numbers are small so that they
 // often land exactly on a landing, a limit or a wall.

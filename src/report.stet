@@ -69,8 +69,9 @@ fn rail_section(assessment: Assessment, limits: Limits) -> Text {
   var rows: List<List<Text>> = [table_row(rail, "Height", "Reach", "Type", "Notes")]
   for bracket in assessment.brackets { rows.push(bracket_row(rail, bracket, limits)) }
 
+  pinned = if rail.is_pinned { ", pinned" } else { "" }
   var section = "Rail {rail.name} at x {rail.position.x}, y {rail.position.y}, "
-    + "fixed to the {rail.wall} wall (plumb line {rail.plumb.name})\n"
+    + "fixed to the {rail.wall} wall (plumb line {rail.plumb.name}){pinned}\n"
   for line in unicode.format_table(rows, [:right, :right]).lines() { section.add("  {line}\n") }
   for clash in assessment.landing_clashes {
     section.add("  CLASH: the rail is {clash_text(clash)}\n")

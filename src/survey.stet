@@ -25,6 +25,7 @@ pub data Rail {
   plumb: Plumb,
   bracket_heights: List<Length>,
   types: List<BracketType> = [],
+  is_pinned: Bool = false,
 }
 
 // A rail is `depth` inside a wall, according to readings from the plumb line.

@@ -26,6 +26,7 @@ pub type Statement =
   | brackets(List<Length>)
   | bracket_type(BracketType)
   | use(List<Text>)
+  | pinned
 
 const byte_order_mark = "\u{feff}"
 
@@ -44,6 +45,7 @@ table usage(keyword: Str) -> Str? {
   "brackets"                             => "'brackets HEIGHT HEIGHT ...'"
   "type"                                 => "'type NAME from LENGTH to LENGTH'"
   "use"                                  => "'use NAME NAME ...'"
+  "pinned"                               => "'pinned' with nothing after it"
   else                                   => none
 }
 
@@ -130,6 +132,7 @@ spec fn says(words: [Str], statement: Statement) -> Bool {
     :use(names) => words is ["use", ..]
       and words.size == names.size + 1
       and every i, name in names { words[i + 1] == name }
+    :pinned => words is ["pinned"]
   }
 }
 
@@ -157,6 +160,7 @@ fn parse_words(words: [Str]) -> Statement? {
     ["brackets", _, ..] => :brackets(words[1..].map(word => parse_length(word)))
     ["type", name, "from", from, "to", to] => :bracket_type(parse_type(name, from, to))
     ["use", _, ..] => :use(words[1..].map(word => copy word))
+    ["pinned"] => :pinned
     [wall, offset, "from", plumb] => {
       :reading(WallReading { wall: try Wall.from_name(wall), offset: parse_length(offset), plumb })
     }
@@ -191,7 +195,7 @@ fn parse_line(line: [u8]) -> Statement? {
   if parse_words(words) is some(statement) { return statement }
   if usage(keyword) is some(form) { fail BadLine { message: "expected {form}" } }
   fail BadLine {
-    message: "'{keyword}' isn't positive, limit, plumb, landing, rail, brackets, type, use or a wall",
+    message: "'{keyword}' isn't positive, limit, plumb, landing, rail, brackets, type, use, pinned or a wall",
   }
 }
 

@@ -33,6 +33,13 @@ test "a type with a negative end, or with its ends swapped, can't be read" {
   expect complaint("use") == "expected 'use NAME NAME ...'"
 }
 
+test "`pinned` is read only on a line of its own" {
+  expect parse_line(each("pinned", "  pinned # set from the sill")) == :pinned
+  expect complaint("pinned {each("car", "pinned", "5 from A")}")
+    == "expected 'pinned' with nothing after it"
+  expect complaint("rail r x 1 y 2 wall left from A pinned").starts_with("expected 'rail NAME")
+}
+
 test "a length keeps its sign and its value" (length: Length) {
   expect parse_length("{length}") == length
   if length >= 0 { expect parse_length("+{length}") == length }
@@ -63,7 +70,7 @@ test "a line with the wrong shape is told the right one" {
   expect complaint("limit shift -1") == "a limit can't be negative"
   expect complaint("rail r x 1 y 2 wall top from A") == "'top' isn't left, right, front or back"
   expect complaint("rear 5 from A")
-    == "'rear' isn't positive, limit, plumb, landing, rail, brackets, type, use or a wall"
+    == "'rear' isn't positive, limit, plumb, landing, rail, brackets, type, use, pinned or a wall"
 }
 
 test "only a comment may have bytes that can't be printed" {
