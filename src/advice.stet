@@ -1,4 +1,5 @@
-// How to move all the rails along an axis, so that none clashes and each bracket has a type.
+// How to move the unpinned rails along an axis, so that no rail clashes and each bracket has a
+// type.
 //
 // Trying moves in turn could take a billion steps. So each wall and each bracket rules out whole
 // stretches of moves, and the advice is the first stretch that's left. Stretches are in tenths of a
@@ -49,8 +50,13 @@ spec fn rail_fits(survey: Survey, rail: Rail, toward: Wall, distance: Int) -> Bo
   stays_clear(survey, rail, toward, distance) and keeps_types(survey, rail, toward, distance)
 }
 
+// How far the rail goes in a move of that distance.
+spec fn travel(rail: Rail, distance: Int) -> Int {
+  if rail.is_pinned { 0 } else { distance }
+}
+
 spec fn fits(survey: Survey, rails: [Rail], toward: Wall, distance: Int) -> Bool {
-  every rail in rails { rail_fits(survey, rail, toward, distance) }
+  every rail in rails { rail_fits(survey, rail, toward, travel(rail, distance)) }
 }
 
 spec fn allows(move: Move, distance: Int) -> Bool {
@@ -185,7 +191,7 @@ fn misfits(gaps: [Gap], types: [BracketType], is_closing: Bool) -> List<Stretch>
 }
 
 // The distances toward the wall at which the rail wouldn't fit.
-fn ruled_out_by(survey: Survey, rail: Rail, toward: Wall) -> List<Stretch> {
+fn unfit_distances(survey: Survey, rail: Rail, toward: Wall) -> List<Stretch> {
   claim every distance: Size {
     is_covered(result, distance) == not rail_fits(survey, rail, toward, distance)
   }
@@ -206,6 +212,18 @@ fn ruled_out_by(survey: Survey, rail: Rail, toward: Wall) -> List<Stretch> {
   if behind is some(gap) { rule_out_negative(edit ruled_out, gap, is_closing: false) }
 
   ruled_out
+}
+
+// The moves toward the wall that would leave the rail unfit. No move changes a pinned rail, so it
+// rules out all of them or none.
+fn ruled_out_by(survey: Survey, rail: Rail, toward: Wall) -> List<Stretch> {
+  claim every distance: Size {
+    is_covered(result, distance) == not rail_fits(survey, rail, toward, travel(rail, distance))
+  }
+
+  unfit = unfit_distances(survey, rail, toward)
+  if not rail.is_pinned { return unfit }
+  if unfit.any(stretch => stretch.includes(0)) { [Stretch { from: 0, until: none }] } else { [] }
 }
 
 // The first stretch of moves toward the wall that fit, which may begin with no move at all.

@@ -102,3 +102,24 @@ test "a move may be longer than 10 km" {
   ]
   expect advice_for(lines) == move(:right, 29_999_998.9, 29_999_999.9)
 }
+
+test "a pinned rail that fits neither ends a move nor rules one out" {
+  lines = [ground, "right 600 from B", on_left, "type L from 150 to 200", "use L"]
+  touching = "rail r x 600 y -850 wall front from A\nbrackets 0"
+  expect advice_for(lines + [touching]) == :no_move_fits
+  expect advice_for(lines + [touching, "pinned"]) == move(:right, 50, 100)
+}
+
+test "no move fits an axis where a pinned rail clashes or has no type, whatever the others need" {
+  // It's short of its type, or 0.1 inside the left wall.
+  pinned = each("x -900.1 y 0 wall left", "x -1000.1 y -900 wall front")
+  others = each("", on_left, "rail car x -950 y 0 wall left from A\nbrackets 0")
+  lines = [ground, "type S from 100 to 200", "rail r {pinned} from A\nbrackets 0\npinned", others]
+  expect advice_for(lines, :x) == :no_move_fits
+  expect advice_for(lines, :y) == :stay
+}
+
+test "a pinned rail that only needs a measurement holds back no move" {
+  pinned = "rail r x -999 y 0 wall left from A\nbrackets 1\npinned"
+  expect advice_for([ground, "type S from 110 to 120", on_left, pinned]) == move(:right, 10, 20)
+}

@@ -104,12 +104,13 @@ fn order_text(order: Order) -> Text {
   "To order: {listed}. Brackets left out: {order.left_out}.\n"
 }
 
-fn advice_text(advice: Advice, axis: Axis) -> Text {
+fn advice_text(advice: Advice, axis: Axis, rails: [Rail]) -> Text {
   match advice {
     :stay => ""
     :move(move) => {
+      moving = if rails.any(rail => rail.is_pinned) { "the unpinned" } else { "all the" }
       ending = if move.furthest is some(furthest) { "to {furthest}" } else { "or more" }
-      "Move all the rails toward the {move.toward} by {move.shortest} {ending}.\n"
+      "Move {moving} rails toward the {move.toward} by {move.shortest} {ending}.\n"
     }
     :no_move_fits => {
       walls = if axis == :x { "left or right" } else { "front or back" }
@@ -131,7 +132,7 @@ pub fn render(sheet: Sheet, assessments: [Assessment]) -> Text {
 
   report.add(order_text(order_for(sheet.types, assessments)))
   for axis in Axis.all {
-    report.add(advice_text(advise(survey, sheet.rails, axis), axis))
+    report.add(advice_text(advise(survey, sheet.rails, axis), axis, sheet.rails))
   }
 
   report

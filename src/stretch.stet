@@ -17,6 +17,10 @@ pub spec fn is_covered(stretches: [Stretch], n: Int) -> Bool {
 
 fn Stretch.ends_before(self, n: Int) -> Bool { @until is some(end) and end < n }
 
+pub fn Stretch.includes(self, n: Int) -> Bool {
+  @from <= n and if @until is some(end) { n < end } else { true }
+}
+
 // Returns none if there's a number between the two that neither includes.
 fn joined(a: Stretch, b: Stretch) -> Stretch? {
   claim if result is some(both) {
