@@ -1221,8 +1221,8 @@ type RailCount = Int where 1 <= it <= 3
 
 data Kind { shortest: Shortest, adjustment: Adjustment }
 
-// A rail that names none of the declared kinds has no `use` line.
-data Job { site: Site, kinds: List<Kind>, rails: List<(Fitting, List<Int>)> }
+// A rail that names none of the declared kinds has no `use` line. The pins are places in `rails`.
+data Job { site: Site, kinds: List<Kind>, rails: List<(Fitting, List<Int>)>, pins: List<Int> = [] }
 
 // No gap or type is as long as 4.0, so nothing changes after a move of twice that.
 const longest_move = 80
@@ -1234,10 +1234,12 @@ fn Job.sheet(self, right: Int = 0, back: Int = 0) -> Text {
   var lines = @site.lines_with([], [])
   for index, (rail, named) in @rails {
     guide = rail.guide
-    x = @site.written(guide.spot.x + right, true)
-    y = @site.written(guide.spot.y + back, false)
+    is_pinned = @pins.has(index)
+    x = @site.written(guide.spot.x + if is_pinned { 0 } else { right }, true)
+    y = @site.written(guide.spot.y + if is_pinned { 0 } else { back }, false)
     lines.push("rail {rail_name(index)} x {x} y {y} wall {guide.side.name} from P{guide.plumb}")
     for kind in named { lines.push("use {kind_name(kind)}") }
+    if is_pinned { lines.push("pinned") }
     lines.push("brackets {rail.levels.map(tenths).join(" ")}")
   }
 
@@ -1263,10 +1265,11 @@ fn Job.best_kind(self, named: [Int], gap: F64) -> Int? {
   best
 }
 
-// The moves that fit, with right and back positive.
-fn Job.fitting_moves(self, is_on_x: Bool) -> List<Int> {
+// The moves that fit the pinned rails or the unpinned ones, with right and back positive.
+fn Job.fitting_moves(self, is_on_x: Bool, are_pinned: Bool) -> List<Int> {
   var moves = List.filled_by(2 * longest_move + 1, i => i - longest_move)
-  for (rail, named) in @rails {
+  for index, (rail, named) in @rails {
+    if @pins.has(index) != are_pinned { continue }
     guide = rail.guide
     view = @site.seen_from(guide)
     for reading in view.readings().filter(each => each.side.is_on_x == is_on_x) {
@@ -1286,7 +1289,10 @@ fn Job.fitting_moves(self, is_on_x: Bool) -> List<Int> {
 // The advice's line, if it has one, and the moves that it allows.
 fn Job.advice(self, is_on_x: Bool) -> (Text, List<Int>) {
   (negative, positive) = if is_on_x { ("left", "right") } else { ("front", "back") }
-  moves = @fitting_moves(is_on_x)
+  var moves = @fitting_moves(is_on_x, are_pinned: false)
+
+  // No move of the others can mend a pinned rail.
+  if not @fitting_moves(is_on_x, are_pinned: true).has(0) { moves.clear() }
   if moves.has(0) { return ("", [0]) }
   shortest = moves.min_by(move => (move.abs(), -move))
     else return ("No move toward the {negative} or {positive} makes all the rails fit.\n", [])
@@ -1299,7 +1305,8 @@ fn Job.advice(self, is_on_x: Bool) -> (Text, List<Int>) {
 
   side = if shortest > 0 { positive } else { negative }
   ending = if furthest.abs() == longest_move { "or more" } else { "to {tenths(furthest.abs())}" }
-  ("Move all the rails toward the {side} by {tenths(shortest.abs())} {ending}.\n", allowed)
+  rails = if @pins.is_empty() { "all the rails" } else { "the unpinned rails" }
+  ("Move {rails} toward the {side} by {tenths(shortest.abs())} {ending}.\n", allowed)
 }
 
 // Compares a rail's rows with the model's, and returns each bracket's kind.
@@ -1381,16 +1388,69 @@ test "types, the order and the advice agree with the model, whichever way the ax
 
 test "making the advised moves leaves no clash and no NO FIT" (plan: JobPlan, picks: [u8; 2])
     with scenarios {
-  job = plan.job()
-  (_, across) = job.advice(true)
-  (_, along) = job.advice(false)
+  plan.job().expect_moves_to_mend(picks)
+}
+
+fn Job.expect_moves_to_mend(self, picks: [u8; 2]) {
+  (_, across) = @advice(true)
+  (_, along) = @advice(false)
   if across.is_empty() or along.is_empty() { return }
 
-  moved = job.sheet(across[Int(picks[0]) % across.size], along[Int(picks[1]) % along.size])
+  moved = @sheet(across[Int(picks[0]) % across.size], along[Int(picks[1]) % along.size])
   with_tool(() => {
-    job.expect_report()
+    @expect_report()
     result = run_command("-", input: moved)
     expect result.stdout.contains("To order: ")
     expect not ["CLASH", "NO FIT", "toward"].any(word => result.stdout.contains(word))
+  })
+}
+
+data PinnedPlan { plan: JobPlan, is_pinned: [Bool; 3], is_roomy: Bool }
+
+// Few rails fit where they're drawn. So if `is_roomy`, the pinned ones get a type for any reach.
+fn PinnedPlan.job(self) -> Job {
+  var job = @plan.job()
+  job.pins = [0, 1, 2].filter(index => index < job.rails.size and @is_pinned[index])
+  if not @is_roomy { return job }
+
+  declared = List.filled_by(job.kinds.size, i => i)
+  for shortest in [0, 10, 20] { job.kinds.push(Kind { shortest, adjustment: 12 }) }
+  for index, edit rail in job.rails {
+    if @is_pinned[index] { rail.1 = [] } else if rail.1.is_empty() { rail.1 = declared }
+  }
+
+  job
+}
+
+test "the advice agrees with the model, whichever rails are pinned" (plan: PinnedPlan)
+    with scenarios {
+  with_tool(() => plan.job().expect_report())
+}
+
+test "moving just the unpinned rails as advised leaves no clash and no NO FIT on any rail" (
+  plan: PinnedPlan,
+  picks: [u8; 2],
+) with scenarios {
+  plan.job().expect_moves_to_mend(picks)
+}
+
+fn without_advice(report: Str) -> List<Str> {
+  report.lines().filter(line => not line.starts_with("Move ") and not line.starts_with("No move "))
+}
+
+test "pinning marks those rails' headings, and changes nothing else but the advice" (
+  plan: PinnedPlan,
+) with scenarios {
+  job = plan.job()
+  headings = job.pins.map(index => "Rail {rail_name(index)} at ")
+  with_tool(() => {
+    free = run_command("-", input: Job { ..job, pins: [] }.sheet())
+    pinned = run_command("-", input: job.sheet())
+    expected = without_advice(free.stdout).map(line => {
+      if headings.any(start => line.starts_with(start)) { "{line}, pinned" } else { "{line}" }
+    })
+
+    expect without_advice(pinned.stdout).join("\n") == expected.join("\n")
+    expect pinned.exit_code == free.exit_code and pinned.stderr == ""
   })
 }
