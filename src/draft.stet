@@ -103,6 +103,26 @@ spec fn filed_names(rails: [Numbered<RailPlan>]) -> [(RailHeading, Text)] {
   rails.flat_map(rail => names_under(rail.value))
 }
 
+// The line of each `pinned`, with the rail above it.
+spec fn written_pins(statements: [Numbered<Statement>]) -> [(RailHeading, Int)] {
+  last = statements.last() else return []
+  above = statements[..statements.size - 1]
+  if last.value is :pinned and last_heading(above) is some(:rail(heading)) {
+    written_pins(above) + [(heading, last.line)]
+  } else {
+    written_pins(above)
+  }
+}
+
+spec fn pins_under(rail: RailPlan) -> [(RailHeading, Int)] {
+  rail.pins.map(pin => (rail.heading, pin.line))
+}
+
+spec fn filed_pins(rails: [Numbered<RailPlan>]) -> [(RailHeading, Int)] {
+  opaque
+  rails.flat_map(rail => pins_under(rail.value))
+}
+
 // Whether the draft has the same statements in the same order, apart from those that go under
 // another.
 spec fn has_same_declarations(statements: [Numbered<Statement>], draft: Draft) -> Bool {
@@ -135,6 +155,10 @@ proof fn filed_in_order(landings: [Numbered<Landing>], rails: [Numbered<RailPlan
   claim if rails.last() is some(last) {
     filed_names(rails) == filed_names(rails[..rails.size - 1]) + names_under(last.value)
   }
+
+  claim if rails.last() is some(last) {
+    filed_pins(rails) == filed_pins(rails[..rails.size - 1]) + pins_under(last.value)
+  }
 }
 
 // Which heading came last. A reading below a rail is refused, since its landing would be a guess.
@@ -149,6 +173,7 @@ pub fn gather(statements: [Numbered<Statement>]) -> Draft {
 
   claim if succeeds { filed_brackets(result.rails) == written_brackets(statements) }
   claim if succeeds { filed_names(result.rails) == written_names(statements) }
+  claim if succeeds { filed_pins(result.rails) == written_pins(statements) }
 
   var draft = Draft {}, section = Section.preamble, problems = List<Problem>()
   for at, statement in statements {
@@ -167,6 +192,7 @@ pub fn gather(statements: [Numbered<Statement>]) -> Draft {
     invariant filed_readings(draft.landings) == written_readings(statements[..at])
     invariant filed_brackets(draft.rails) == written_brackets(statements[..at])
     invariant filed_names(draft.rails) == written_names(statements[..at])
+    invariant filed_pins(draft.rails) == written_pins(statements[..at])
 
     spec before = draft
     line = statement.line

@@ -210,6 +210,7 @@ pub spec fn is_same_rail(a: Survey, b: Survey, rail: Rail, rewritten: Rail) -> B
   rewritten.wall == rail.wall
     and rewritten.bracket_heights == rail.bracket_heights
     and rewritten.types == rail.types
+    and rewritten.is_pinned == rail.is_pinned
     and is_same_point(a.axes, b.axes, rail.position, rewritten.position)
     and is_same_wall(
       a.axes,

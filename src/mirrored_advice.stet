@@ -44,9 +44,10 @@ proof fn all_rails_fit_alike(
   claim fits(a, rails_a, toward, distance) == fits(b, rails_b, toward, distance)
 
   prove every i, rail in rails_a {
-    rail_fits(a, rail, toward, distance) == rail_fits(b, rails_b[i], toward, distance)
+    rail_fits(a, rail, toward, travel(rail, distance))
+      == rail_fits(b, rails_b[i], toward, travel(rail, distance))
   } by {
-    a_rail_fits_alike(a, b, rail, rails_b[i], toward, distance)
+    a_rail_fits_alike(a, b, rail, rails_b[i], toward, travel(rail, distance))
   }
 }
 

@@ -102,7 +102,8 @@ proof fn fitting_is_what_the_tables_show(survey: Survey, rail: Rail, across: Wal
 }
 
 // The moves on both axes fit exactly when the rail's report would then have no clash and no NO FIT.
-// So the advice passes over no shorter move that would do, and any that it allows is safe.
+// So the advice passes over no shorter move that would do, and any that it allows is safe. That
+// includes a pinned rail, which is placed where it was.
 pub proof fn the_advised_moves_mend_every_rail(
   survey: Survey,
   rails: [Rail],
@@ -115,11 +116,17 @@ pub proof fn the_advised_moves_mend_every_rail(
 ) {
   require rails.has(rail) and placed == Rail { ..rail, position: placed.position }
   require across.axis == :x and along.axis == :y
-  require is_moved(survey.axes, rail.position, placed.position, across, distance_across)
-  require is_moved(survey.axes, rail.position, placed.position, along, distance_along)
+  require is_moved(
+    survey.axes,
+    rail.position,
+    placed.position,
+    across,
+    travel(rail, distance_across),
+  )
+  require is_moved(survey.axes, rail.position, placed.position, along, travel(rail, distance_along))
 
-  claim (rail_fits(survey, rail, across, distance_across)
-      and rail_fits(survey, rail, along, distance_along))
+  claim (rail_fits(survey, rail, across, travel(rail, distance_across))
+      and rail_fits(survey, rail, along, travel(rail, distance_along)))
     == has_no_clash_or_misfit(survey.assess(placed))
   claim if follows(advise(survey, rails, :x), across, distance_across)
       and follows(advise(survey, rails, :y), along, distance_along) {
@@ -127,9 +134,9 @@ pub proof fn the_advised_moves_mend_every_rail(
   }
 
   // Each axis is judged alone, so the move on one makes no difference to the other.
-  a_move_is_judged_where_it_ends(survey, rail, placed, across, distance_across)
+  a_move_is_judged_where_it_ends(survey, rail, placed, across, travel(rail, distance_across))
 
   // The prover finds this second half by itself.
-  a_move_is_judged_where_it_ends(survey, rail, placed, along, distance_along)
+  a_move_is_judged_where_it_ends(survey, rail, placed, along, travel(rail, distance_along))
   fitting_is_what_the_tables_show(survey, placed, across, along)
 }
