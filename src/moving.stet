@@ -140,3 +140,19 @@ pub proof fn the_advised_moves_mend_every_rail(
   a_move_is_judged_where_it_ends(survey, rail, placed, along, travel(rail, distance_along))
   fitting_is_what_the_tables_show(survey, placed, across, along)
 }
+
+// A move is never for a pinned rail's sake: each of those already fits, and some other doesn't.
+pub proof fn no_move_is_for_a_pinned_rail(survey: Survey, rails: [Rail], axis: Axis, move: Move) {
+  require advise(survey, rails, axis) == :move(move)
+
+  claim every rail in rails {
+    if rail.is_pinned { rail_fits(survey, rail, move.toward, 0) }
+  }
+
+  claim any rail in rails {
+    not rail.is_pinned and not rail_fits(survey, rail, move.toward, 0)
+  }
+
+  prove fits(survey, rails, move.toward, move.shortest.units)
+  prove not fits(survey, rails, move.toward, 0)
+}

@@ -1,6 +1,6 @@
 // How many brackets of each type to order.
 import ./catalog { BracketType }
-import ./survey { Assessment }
+import ./survey { Assessment, differs_only_by_pin }
 
 pub data OrderLine { name: Text, count: Int }
 
@@ -73,4 +73,13 @@ pub fn order_for(types: [BracketType], assessments: [Assessment]) -> Order {
       + chosen.count(name => types.any(kind => name == kind.name))
     == chosen.size
   Order { lines, left_out: chosen.count(name => name is none) }
+}
+
+// The order has just these counts, of each type and of the brackets that are left out.
+pub proof fn pins_change_no_count(before: [Assessment], after: [Assessment], name: Text?) {
+  require before.size == after.size and every i, each in before {
+    differs_only_by_pin(each.rail, after[i].rail) and each.brackets == after[i].brackets
+  }
+
+  claim given(before, name) == given(after, name)
 }

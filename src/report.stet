@@ -105,6 +105,10 @@ fn order_text(order: Order) -> Text {
 }
 
 fn advice_text(advice: Advice, axis: Axis, rails: [Rail]) -> Text {
+  claim if advice is :move(_) and rails.any(rail => rail.is_pinned) {
+    result.starts_with("Move the unpinned rails ")
+  }
+
   match advice {
     :stay => ""
     :move(move) => {

@@ -522,3 +522,18 @@ pub proof fn a_reach_fits_what_was_measured_there(
     prove (estimated - measured * spacing).abs() <= survey.limits.shift.units * spacing
   }
 }
+
+pub spec fn differs_only_by_pin(rail: Rail, other: Rail) -> Bool {
+  other == Rail { ..rail, is_pinned: other.is_pinned }
+}
+
+// This is all that a rail's table, the summary and the exit code are made from.
+pub proof fn a_pin_changes_no_verdict(survey: Survey, rail: Rail, other: Rail) {
+  require differs_only_by_pin(rail, other)
+
+  spec before = survey.assess(rail)
+  spec after = survey.assess(other)
+  claim after.brackets == before.brackets and after.landing_clashes == before.landing_clashes
+  claim every bracket in before.brackets { other.type_for(bracket) == rail.type_for(bracket) }
+  claim after.is_ready() == before.is_ready() and after.has_misfit() == before.has_misfit()
+}
