@@ -90,3 +90,16 @@ code=0
 timeout 20 "$PROGRAM" sheet > out || code=$?
 test "$code" = 1
 test "$(tail -n 1 out)" = 'Move all the rails toward the right by 960000.0 to 960499.9.'
+
+# Once `near` is pinned, it neither rules out the left nor ends a move. The other rails are 499.9
+# or more from the wall, and R0's longest reach has to come down to 20499.9.
+code=0
+{ cat sheet; echo pinned; } | timeout 20 "$PROGRAM" - > out || code=$?
+test "$code" = 1
+test "$(tail -n 1 out)" = 'Move the unpinned rails toward the left by 0.1 to 499.9.'
+
+# One of R0's 100,000 brackets says NO FIT, and no move of the other rails can mend that.
+code=0
+sed '/^rail R0 /a pinned' sheet | timeout 20 "$PROGRAM" - > out || code=$?
+test "$code" = 1
+test "$(tail -n 1 out)" = 'No move toward the left or right makes all the rails fit.'
