@@ -1,6 +1,6 @@
 # shaft-survey
 
-Checks an elevator shaft survey sheet, and prints how far each rail bracket has to reach from wall to rail. It refuses wrongly signed readings, asks for another measurement where an estimate would be unsafe, and reports rails that would sit inside a wall. If the sheet declares bracket types, it also chooses one for each bracket, lists the order, and says how to move the rails so that they all fit.
+Checks an elevator shaft survey sheet, and prints how far each rail bracket has to reach from wall to rail. It refuses wrongly signed readings, asks for another measurement where an estimate would be unsafe, and reports rails that would sit inside a wall. If the sheet declares bracket types, it also chooses one for each bracket, lists the order, and says how to move the rails that aren't pinned so that they all fit.
 
     stet build
     tmp/main examples/mill-street.txt
@@ -55,6 +55,7 @@ Every number is in millimeters, with at most one decimal place, and within 10 km
 | `brackets HEIGHT HEIGHT ...` | The bracket heights of the rail above, on as many lines as you like. |
 | `type NAME from LENGTH to LENGTH` | A type of bracket, and the reaches that it covers, both ends included. Neither end may be negative, nor the first above the second. It may go anywhere. |
 | `use NAME NAME ...` | The only types that the rail above may use, on as many lines as you like. A rail without it may use any. |
+| `pinned` | The rail above can't be moved. It goes on a line of its own, at most once, before, among or after the rail's `brackets` and `use` lines. |
 
 A rail is treated as a point, so give the position of its back, where the bracket meets it. Its width and any running clearance aren't checked. A wall is only checked for a clash at the heights where it was measured or may be estimated.
 
@@ -123,16 +124,36 @@ A bracket gets the allowed type that covers its printed reach with the most to s
 
 The order lists the types in their declared order, without those that no bracket got, or says `nothing`. The brackets left out are those that say CLASH, MEASURE or NO FIT.
 
-The rails all move together, and the plumb lines stay. Each axis is judged alone, in steps of 0.1 mm. A move fits if afterwards no reading of that axis's two walls puts any rail inside one, and every bracket that's fixed to those walls has a type. Brackets that say CLASH count too, but none that would say MEASURE if nothing clashed.
+The rails all move together, apart from any that are pinned, and the plumb lines stay. Each axis is judged alone, in steps of 0.1 mm. A move fits if afterwards no reading of that axis's two walls puts any rail inside one, and every bracket that's fixed to those walls has a type. Brackets that say CLASH count too, but none that would say MEASURE if nothing clashed.
 
 | The advice for an axis | Meaning |
 |-|-|
 | Nothing | It fits with no move. |
 | `Move all the rails toward the left by 21.9 to 138.1.` | 21.9 is the shortest move that fits, and so does every step from there to 138.1, but not the next. If both directions tie, it takes the right, or the back. |
 | `Move all the rails toward the front by 2.5 or more.` | Nothing on the sheet ends the move. A wall with no readings isn't checked, so it may still be in the way. |
-| `No move toward the left or right makes all the rails fit.` | No move of any length fits. |
+| `No move toward the left or right makes all the rails fit.` | No move of any length fits. That includes when a pinned rail doesn't fit on this axis where it stands. |
 
 This is only advice: the tables and the order use the sheet's positions. So run the sheet again with the new positions before you order. A move answers no MEASURE.
+
+## Pinned rails
+
+Write `pinned` under a rail that has to stay where it is, on both axes:
+
+    rail car-left x -850 y 700 wall left from A
+      pinned
+      brackets 0 2500 5000
+
+With that line in the sample, and types S from 5 to 90 and M from 80 to 170, the rail's heading says so, and the advice is for the other rails:
+
+    Rail car-left at x -850.0, y 700.0, fixed to the left wall (plumb line A), pinned
+    ...
+    Move the unpinned rails toward the left by 6.9 to 158.1.
+
+Pinning changes no table, summary, order or exit code. You may pin every rail, or pin one on a sheet with no types, which still gets no advice.
+
+**A pinned rail still has to fit where it stands.** If it's inside one of an axis's walls, or has a bracket on one of them that no type covers, that axis says "No move", whatever the other rails need. Mend that first, with another type for instance, and run the sheet again.
+
+Rails aren't checked against each other, so see for yourself that a move leaves room between the pinned rails and the rest.
 
 ## What's proved, and what's tested
 
@@ -141,8 +162,8 @@ These are proved for every sheet.
 **Reading the sheet**
 
 - Each line that's accepted is read as what it says, with its own line number and its numbers' signs. Only blank lines and comments are skipped.
-- Each reading goes with the landing above it, and each bracket and `use` name with the rail above it.
-- The calculation gets every reading of the sheet, with its sign, height, wall and plumb line, and no others. It also gets the sheet's directions, limits, plumb lines and rails, and each rail's bracket heights from the bottom up.
+- Each reading goes with the landing above it, and each bracket, `use` name and `pinned` with the rail above it.
+- The calculation gets every reading of the sheet, with its sign, height, wall and plumb line, and no others. It also gets the sheet's directions, limits, plumb lines and rails, which of those are pinned, and each rail's bracket heights from the bottom up.
 - Each rail is allowed just the types that it names, or all of them if it names none, with their declared ranges and order.
 - A rail's reaches come from the readings of its own wall from its own plumb line, with none left out.
 
@@ -166,9 +187,11 @@ These are proved for every sheet.
 
 - A bracket gets a type exactly when it has a reach that one of its rail's types covers. It gets the one with the most to spare, and the first declared on a tie.
 - The order has each type that some bracket got, in declared order, with the number of brackets that got it. The brackets left out are those with no type, and together they add up to all the brackets.
-- An axis gets no advice exactly when it fits with no move, and "No move" exactly when no move fits. Otherwise it gets the shortest move that fits, toward the right or back on a tie. Every step of its range fits, and the step after its end doesn't. This covers moves of up to seven billion kilometers.
-- A rail that's moved as advised on both axes, by any amounts in the ranges, has no clash and no NO FIT. In fact, two moves fit a rail exactly when its verdicts would then show neither. This covers the positions that a sheet can hold, within 10 km of zero.
+- A move fits only if every rail does afterwards, with the pinned ones left where they are. An axis gets no advice exactly when it fits with no move, and "No move" exactly when no move fits. Otherwise it gets the shortest move that fits, toward the right or back on a tie. Every step of its range fits, and the step after its end doesn't. This covers moves of up to seven billion kilometers.
+- A rail that's moved as advised on both axes, by any amounts in the ranges, has no clash and no NO FIT, and nor has a pinned rail that stays where it is. In fact, two moves fit a rail exactly when its verdicts would then show neither. This covers the positions that a sheet can hold, within 10 km of zero.
 - Reversing either axis in the readings and positions changes no bracket's type, and so nothing in the order, and no advice.
+- Pinning a rail changes none of its verdicts, clashes or types, nor whether it fails the run, and no count in the order.
+- A move is advised only if every pinned rail already fits on that axis, and some unpinned rail doesn't. If any rail is pinned, a move is worded "Move the unpinned rails". Putting that line in the report is only tested.
 
 **The run**
 
@@ -181,9 +204,10 @@ The proofs stop at the text on either side. These are only tested:
 - That a well-written line is accepted, and that a number such as `3.200` or `3,200` is refused.
 - That an unusual line ending can't join two lines, or hide one in a comment.
 - Printing a refusal, and the lines that it names for anything but a wrong sign.
-- Turning the verdicts into the report's rows, notes and summary, and printing the types, the order and the advice.
+- Turning the verdicts into the report's headings, rows, notes and summary, and printing the types, the order and the advice.
 - That when two readings at one landing are equally far off an estimate, the note names the plumb line that's declared first.
 - That a whole sheet, rewritten with an axis reversed, gives the same dimensions, types, order and advice.
+- That adding `pinned` lines to a whole sheet changes only those rails' headings and the advice.
 - The exit code for a wrong command line, or for a file that can't be read.
 
-The tests compare the command's report and exit code with a separate plain model, on generated shafts with up to four rails, of which none, some or all are in trouble. For types and advice, the model tries every type and every move in turn, and one test makes the advised moves and runs the sheet again. They also run a sheet of 20,000 landings, one where 400,000 brackets share an estimate with 200,000 other readings inside it, and two with some 50 types and up to 400,000 different reaches, whose shortest moves are about 1 and 9 km. No rule relies on a check at run time.
+The tests compare the command's report and exit code with a separate plain model, on generated shafts with up to four rails, of which none, some or all are in trouble. For types and advice, the model tries every type and every move in turn, with none, some or all of the rails pinned, and two tests make the advised moves and run the sheet again. They also run a sheet of 20,000 landings, one where 400,000 brackets share an estimate with 200,000 other readings inside it, and two with some 50 types and up to 400,000 different reaches, whose shortest moves are about 1 and 9 km. No rule relies on a check at run time.
