@@ -157,46 +157,51 @@ Rails aren't checked against each other, so see for yourself that a move leaves 
 
 ## What's proved, and what's tested
 
-These are proved for every sheet.
+These are proved for every sheet. A bracket's verdict is what its row shows: a reach, a CLASH or a MEASURE.
+
+They only cover what the sheet measures. "No clash" says nothing about a wall at heights where it was neither measured nor estimated, or about one rail meeting another. A bracket that says MEASURE may still clash, or say NO FIT, once it's measured.
 
 **Reading the sheet**
 
 - Each line that's accepted is read as what it says, with its own line number and its numbers' signs. Only blank lines and comments are skipped.
 - Each reading goes with the landing above it, and each bracket, `use` name and `pinned` with the rail above it.
 - The calculation gets every reading of the sheet, with its sign, height, wall and plumb line, and no others. It also gets the sheet's directions, limits, plumb lines and rails, which of those are pinned, and each rail's bracket heights from the bottom up.
-- Each rail is allowed just the types that it names, or all of them if it names none, with their declared ranges and order.
+- Each rail is allowed just the types that it names, or all of them if it names none, with the ranges and in the order that the sheet declares.
 - A rail's reaches come from the readings of its own wall from its own plumb line, with none left out.
 
 **Refusing it**
 
-- Once its lines have been read and are in place, a sheet is accepted exactly when nothing is missing or repeated, every plumb line and type is declared, and every reading points at its wall.
+A sheet with a line that can't be read, or is out of place, is refused before its signs are checked. For any other sheet:
+
+- It's accepted exactly when nothing is missing or repeated, every plumb line and type is declared, and every reading points at its wall.
 - Its refusal lists the line of every reading that's zero, or that goes against the direction declared for its axis, whatever else is missing or repeated. The sign check lists no other line.
 
 **Reaches and clashes**
 
 - Each of a rail's bracket heights gets its own verdict.
-- A bracket gets a reach only if its wall was measured at that height, or at the nearest heights below and above within both limits. We call its wall known there. If it isn't, the bracket gets a request for a measurement, with a true reason.
+- A bracket gets a reach only if its wall was measured at that height, or at the nearest heights below and above within both limits. We call its wall known there. If it isn't known, the bracket says MEASURE, with a true reason.
 - No reach is estimated where a reading of that wall, between the estimate's two landings, is further from its straight line than the shift limit. So an estimated reach is within that limit of any gap that was measured to its wall at its height.
-- A bracket whose wall is known gets a request exactly when it would have had a reach from such an estimate. The request names the reading that's furthest off, the lowest if there's a tie, with its plumb line and its difference rounded up to 0.1 mm. The comparison changes no other verdict.
-- A reach is the exact distance to the straight line between those readings, rounded to the nearest 0.1 mm. It's never negative, and never outside the range of the two measured gaps.
-- A bracket whose wall is known gets a clash in place of a reach exactly when the rail is inside some wall that's known at that height, by however little. The clash names such a wall and its plumb line, the bracket's own if it can, and the depth rounded up to 0.1 mm.
+- A bracket whose wall is known says MEASURE exactly when it would have had a reach from an estimate that's contradicted in that way. Its note names the reading that's furthest off, the lowest if there's a tie, with its plumb line and its difference rounded up to 0.1 mm. The comparison changes no other verdict.
+- A reach is the exact distance from the rail to the measured wall, or for an estimate to the straight line between its two readings, rounded to the nearest 0.1 mm. It's never negative, and an estimate is never outside the range of its two measured gaps.
+- A bracket whose wall is known says CLASH exactly when the rail is inside some wall that's known at that height, by however little. The clash names such a wall and its plumb line, the bracket's own if it can, and the depth rounded up to 0.1 mm.
 - A rail's clashes at landings are all the readings that put it inside a wall, and no others, each with its wall, plumb line, landing and exact depth. If it has none, no estimate between landings puts it inside one either.
-- Reversing either axis in the readings and positions changes no bracket's reach, nor whether it gets a reach, a clash or a request.
+- Reversing either axis in the readings and positions changes no bracket's reach, nor whether it says CLASH or MEASURE.
 
 **Types, the order and the advice**
 
 - A bracket gets a type exactly when it has a reach that one of its rail's types covers. It gets the one with the most to spare, and the first declared on a tie.
 - The order has each type that some bracket got, in declared order, with the number of brackets that got it. The brackets left out are those with no type, and together they add up to all the brackets.
-- A move fits only if every rail does afterwards, with the pinned ones left where they are. An axis gets no advice exactly when it fits with no move, and "No move" exactly when no move fits. Otherwise it gets the shortest move that fits, toward the right or back on a tie. Every step of its range fits, and the step after its end doesn't. This covers moves of up to seven billion kilometers.
-- A rail that's moved as advised on both axes, by any amounts in the ranges, has no clash and no NO FIT, and nor has a pinned rail that stays where it is. In fact, two moves fit a rail exactly when its verdicts would then show neither. This covers the positions that a sheet can hold, within 10 km of zero.
+- A move on x and a move on y both fit exactly when, after making them, no rail would have a clash or a NO FIT. The pinned rails count too, left where they are.
+- An axis gets no advice exactly when it fits with no move, and "No move" exactly when no move fits. Otherwise it gets the shortest move that fits, toward the right or back on a tie. Every step of its range fits, and the step after its end doesn't.
+- So unless an axis says "No move", making the advised moves, by any amounts in their ranges, leaves no rail with a clash or a NO FIT, whether it's pinned or not. What's said here of clashes and NO FIT covers moves that leave the rails within 10 km of zero.
 - Reversing either axis in the readings and positions changes no bracket's type, and so nothing in the order, and no advice.
 - Pinning a rail changes none of its verdicts, clashes or types, nor whether it fails the run, and no count in the order.
-- A move is advised only if every pinned rail already fits on that axis, and some unpinned rail doesn't. If any rail is pinned, a move is worded "Move the unpinned rails". Putting that line in the report is only tested.
+- A move is advised only if every pinned rail already fits on that axis, and some unpinned rail doesn't. If any rail is pinned, a move is worded "Move the unpinned rails".
 
 **The run**
 
-- The command tries to print a report exactly when the sheet is accepted, and it's made from the verdicts of all that sheet's rails.
-- Once the report is written, the exit code is 0 if every bracket's wall is known, no reading contradicts a bracket's estimate, no reading puts any rail inside a wall and, on a sheet with types, every reach has one. It's 1 otherwise. A refused sheet gives 2, and a report that can't be written gives 3, unless a closed pipe ends the run first. Nothing else gives 0 or 1, apart from a request such as `--help`.
+- The command tries to print a report exactly when the sheet is accepted, and first works out the verdicts of all that sheet's rails.
+- Once the report is written, the exit code is 0 if every bracket's wall is known, no reading contradicts a bracket's estimate, no reading puts any rail inside a wall and, on a sheet with types, every reach has one. It's 1 otherwise. A refused sheet gives 2, and a report that can't be written gives 3, unless a closed pipe ends the run first. Nothing else gives 0 or 1, leaving aside `--help` and wrong command lines, which are only tested.
 - No sheet can make the command panic, by an overflow or in any other way. Running out of memory isn't covered.
 
 The proofs stop at the text on either side. These are only tested:
@@ -204,10 +209,10 @@ The proofs stop at the text on either side. These are only tested:
 - That a well-written line is accepted, and that a number such as `3.200` or `3,200` is refused.
 - That an unusual line ending can't join two lines, or hide one in a comment.
 - Printing a refusal, and the lines that it names for anything but a wrong sign.
-- Turning the verdicts into the report's headings, rows, notes and summary, and printing the types, the order and the advice.
+- That the printed report shows what was worked out: every rail's heading, rows, notes and types, the summary, and the order and the advice for all of the sheet's rails.
 - That when two readings at one landing are equally far off an estimate, the note names the plumb line that's declared first.
 - That a whole sheet, rewritten with an axis reversed, gives the same dimensions, types, order and advice.
 - That adding `pinned` lines to a whole sheet changes only those rails' headings and the advice.
-- The exit code for a wrong command line, or for a file that can't be read.
+- That a wrong command line, or a file that can't be read, gives exit code 2.
 
 The tests compare the command's report and exit code with a separate plain model, on generated shafts with up to four rails, of which none, some or all are in trouble. For types and advice, the model tries every type and every move in turn, with none, some or all of the rails pinned, and two tests make the advised moves and run the sheet again. They also run a sheet of 20,000 landings, one where 400,000 brackets share an estimate with 200,000 other readings inside it, and two with some 50 types and up to 400,000 different reaches, whose shortest moves are about 1 and 9 km. No rule relies on a check at run time.
