@@ -34,3 +34,26 @@ The owner has already decided these, and they still exit with 0 and no warning:
 - The sample, cut short after `brackets 0 25`, loses its clashing rail and passes. A cut can now lose a last `pinned`, `use` or `type` line too.
 - On a sheet with no types, a left rail at x 999 gets a reach of 1999.0. It also passes 1.0 from the right wall all the way up, though that wall was only measured at the lowest landing.
 - If line B puts the wall 80.0 nearer than line A does at both of an estimate's landings, the rail gets A's reach, 100.0 where B would give 20.0.
+
+## 2027-01-06, at 64e3c68 (a second look at the same code)
+
+**No bug found.**
+
+### What I tried
+- All 22 cases that the owner has given, including those of closed tickets.
+- 4,000 generated shafts of up to 25 landings, worked as a surveyor would: answer each MEASURE, make the advised moves, and run the sheet again. Each ended with exit code 0 or "No move", and no move left a clash or a NO FIT. Moving the origin 9.8 km, swapping x with y, or turning the shaft upside down changed no reach, type, order or length of a move.
+- 31 invisible, look-alike or stray characters, each put at every place in the sample after its first line, with types and a pin (18,600 sheets). Each was refused with a line number, ignored, or taken as part of a name. The exception is a tab inside a bracket height, which splits it as a space does. Also a Windows-1252 comment, a number that would wrap in 64 bits, and Chinese type names in a table.
+- Odd command lines and file names, a folder, a terminal as input, a full or closed standard error, and a limit on file size. A reader that stalled for 70 s lost nothing of a report or a refusal, on a blocking pipe or not. A signal never left exit code 0 or 1.
+- Several things large at once, with memory. 250 landings, 16 plumb lines, 32 rails and 48 types took 0.2 s and 17 MB. The worst were 1,000 plumb lines with 16,000 brackets (8 s), and 100,000 rails with 48 types (818 MB). No real shaft has either.
+
+### For the owner to decide
+The five questions above are still open. These are documented too, so they aren't bugs. Each sheet begins with the same nine lines as above.
+
+6. **A CLASH can hide a measurement that the advised move depends on.** `plumb B x 100 y 0 / landing mid at 1500 / left -1200 from B / landing 1 at 3000 / left -1000 from A / rail car x -1010 y 0 wall left from A / brackets 0 1500` says "Brackets to measure: 0", and advises the right "by 50.0 to 120.0". But the move leaves out the bracket at 1500, whose estimate B contradicts by 100.0. Move by 50.0, and that bracket says MEASURE. Read -1100 from A there, just where B put the wall, and it says NO FIT, with no move that fits. Unlike in question 4, the first report gives no hint. A MEASURE appeared like this after 16 of my 1,300 moves. Should a CLASH row say when its estimate is contradicted?
+7. **Commenting out a `rail` line gives its brackets to the rail above.** `landing 1 at 3000 / left -1000 from A / rail car x -940 y 0 wall left from A / brackets 0 3000 / # rail weight x 900 y 0 wall right from A / brackets 500 2500` orders 4 of S for `car`, and exits with 0. Likewise `brackets 0 #1 1500 #2 3000 #3` is one bracket. Both come under the rule on well-formed slips. Should README.md's warning name comments?
+8. **Two rails in one place pass.** `rail car x -940 y 0 wall left from A / brackets 0 / rail weight x -940 y 0 wall left from A / brackets 0`, as when a rail is copied and only renamed, orders 2 of S and exits with 0. README.md says that rails aren't checked against each other. Should the same position twice be refused as a repeat?
+
+The owner has already decided these:
+
+- A measured reach is never compared with another line. `plumb B x 100 y 0 / left -1050 from B / rail car x -900 y 0 wall left from A / brackets 0` gives 100.0 and exits with 0, where B would give 50.0.
+- A clash at a landing with no bracket takes nothing out of the order. `landing 1 at 3000 / left -900 from A / rail car x -940 y 0 wall left from A / brackets 0` says "To order: 1 of S. Brackets left out: 0.", for a rail that's 40.0 inside the wall. It does list the clash, and exits with 1.
