@@ -284,7 +284,7 @@ test "of equal differences, the note names the lowest, and then the first plumb 
   expect_report(sheet, 1, report)
 }
 
-test "a contradiction leaves a clash or another request as it is" with scenarios {
+test "a contradiction adds to a clash, and leaves another request as it is" with scenarios {
   sheet = """
     positive x right
     positive y back
@@ -307,12 +307,125 @@ test "a contradiction leaves a clash or another request as it is" with scenarios
     Rail car-left at x -850.0, y 700.0, fixed to the left wall (plumb line A)
       Height    Reach  Notes
       1000.0  MEASURE  take a reading here: landing mid (plumb line B) is 178.3 off the estimate, which is over 15.0
-      2500.0    CLASH  10.0 inside the left wall (plumb line B), measured at landing mid
+      2500.0    CLASH  10.0 inside the left wall (plumb line B), measured at landing mid; take a reading here: landing mid (plumb line B) is 178.3 off the estimate, which is over 15.0
       5000.0  MEASURE  take a reading here: spacing 4800.0 is over 4000.0 between landings 1 and 2
       CLASH: the rail is 10.0 inside the left wall (plumb line B), measured at landing mid
 
     Walls with no readings, and so no check for clashes: right, front, back.
-    Brackets with a reach: 0 of 3. Brackets to measure: 2. Rails that clash: 1.
+    Brackets with a reach: 0 of 3. Brackets to measure: 3. Rails that clash: 1.
+    """
+  expect_report(sheet, 1, report)
+}
+
+test "a CLASH asks for a reading if its estimate is contradicted" with scenarios {
+  sheet = """
+    positive x right
+    positive y back
+    plumb A x 0 y 0
+    plumb B x 100 y 0
+    type S from 40 to 110
+    landing G at 0
+      left -1000 from A
+      right 1000 from A
+    landing mid at 1500
+      left -1200 from B
+    landing 1 at 3000
+      left -1000 from A
+    rail car x -1010 y 0 wall left from A
+      brackets 0 1500
+    """
+  report = """
+    Rail car at x -1010.0, y 0.0, fixed to the left wall (plumb line A)
+      Height  Reach  Type  Notes
+         0.0  CLASH        10.0 inside the left wall (plumb line A), measured at landing G
+      1500.0  CLASH        10.0 inside the left wall (plumb line A), estimated between landings G and 1; take a reading here: landing mid (plumb line B) is 100.0 off the estimate, which is over 15.0
+      CLASH: the rail is 10.0 inside the left wall (plumb line A), measured at landing G
+      CLASH: the rail is 10.0 inside the left wall (plumb line A), measured at landing 1
+
+    Walls with no readings, and so no check for clashes: front, back.
+    Brackets with a reach: 0 of 2. Brackets to measure: 1. Rails that clash: 1.
+    To order: nothing. Brackets left out: 2.
+    Move all the rails toward the right by 50.0 to 120.0.
+    """
+  expect_report(sheet, 1, report)
+}
+
+test "a CLASH with another wall asks for a reading of the bracket's own" with scenarios {
+  sheet = """
+    positive x left
+    positive y front
+    plumb A x 0 y 0
+    plumb B x -100 y 0
+    landing G at 0
+      left 1000 from A
+      back -1600 from A
+    landing low at 1500
+      left 1115 from B
+    landing 1 at 3000
+      left 1000 from A
+      back -1600 from A
+    landing high at 4500
+      left 1115.1 from B
+    landing 2 at 6000
+      left 1000 from A
+      back -1600 from A
+    rail car x 900 y -1605 wall left from A
+      brackets 1000 3000 4000 7000
+    rail weight x 900 y -300 wall left from A
+      brackets 1000 4000
+    """
+  report = """
+    Rail car at x 900.0, y -1605.0, fixed to the left wall (plumb line A)
+      Height    Reach  Notes
+      1000.0    CLASH  5.0 inside the back wall (plumb line A), estimated between landings G and 1
+      3000.0    CLASH  5.0 inside the back wall (plumb line A), measured at landing 1
+      4000.0    CLASH  5.0 inside the back wall (plumb line A), estimated between landings 1 and 2; take a reading here: landing high (plumb line B) is 15.1 off the estimate, which is over 15.0
+      7000.0  MEASURE  take a reading here: the highest reading is at 6000.0 (landing 2)
+      CLASH: the rail is 5.0 inside the back wall (plumb line A), measured at landing G
+      CLASH: the rail is 5.0 inside the back wall (plumb line A), measured at landing 1
+      CLASH: the rail is 5.0 inside the back wall (plumb line A), measured at landing 2
+
+    Rail weight at x 900.0, y -300.0, fixed to the left wall (plumb line A)
+      Height    Reach  Notes
+      1000.0    100.0  estimated between landings G and 1
+      4000.0  MEASURE  take a reading here: landing high (plumb line B) is 15.1 off the estimate, which is over 15.0
+
+    Walls with no readings, and so no check for clashes: right, front.
+    Brackets with a reach: 1 of 6. Brackets to measure: 3. Rails that clash: 1.
+    """
+  expect_report(sheet, 1, report)
+}
+
+test "a CLASH asks for no reading if only the wall that it's inside is contradicted"
+    with scenarios {
+  sheet = """
+    positive x right
+    positive y back
+    plumb A x 0 y 0
+    plumb B x 100 y 0
+    type S from 40 to 110
+    landing G at 0
+      left -1000 from A
+      back 1600 from A
+    landing mid at 1500
+      back 1700 from B
+    landing 1 at 3000
+      left -1000 from A
+      back 1600 from A
+    rail car x -940 y 1605 wall left from A
+      brackets 1000
+    """
+  report = """
+    Rail car at x -940.0, y 1605.0, fixed to the left wall (plumb line A)
+      Height  Reach  Type  Notes
+      1000.0  CLASH        5.0 inside the back wall (plumb line A), estimated between landings G and 1
+      CLASH: the rail is 5.0 inside the back wall (plumb line A), measured at landing G
+      CLASH: the rail is 5.0 inside the back wall (plumb line A), measured at landing 1
+
+    Walls with no readings, and so no check for clashes: right, front.
+    Brackets with a reach: 0 of 1. Brackets to measure: 0. Rails that clash: 1.
+    To order: nothing. Brackets left out: 1.
+    Move all the rails toward the front by 5.0 or more.
     """
   expect_report(sheet, 1, report)
 }
