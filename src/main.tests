@@ -1113,12 +1113,21 @@ fn Site.clash_note(self, side: Side, plumb: Int, level: Int) -> Text? {
 }
 
 // There's a choice only if the rail clears its own wall and is inside several others.
-fn Site.allowed_notes(self, level: Int) -> List<Text> {
-  cell = @expected_cell(level)
-  if cell == "MEASURE" { return ["take a reading here: {@doubt_note(level)}"] }
-  if cell != "CLASH" { return [@source_note(@guide.side, @guide.plumb, level)] }
+fn Site.clash_notes(self, level: Int) -> List<Text> {
   if @clash_note(@guide.side, @guide.plumb, level) is some(own) { return [own] }
   Side.all.flat_map(side => declared_plumbs.filter_map(plumb => @clash_note(side, plumb, level)))
+}
+
+fn Site.needs_reading(self, level: Int) -> Bool {
+  @gap_at(@guide.side, @guide.plumb, level) is none or @contradiction(level) is not none
+}
+
+fn Site.allowed_notes(self, level: Int) -> List<Text> {
+  cell = @expected_cell(level)
+  request = "take a reading here: {@doubt_note(level)}"
+  if cell == "MEASURE" { return [request] }
+  if cell != "CLASH" { return [@source_note(@guide.side, @guide.plumb, level)] }
+  @clash_notes(level).map(note => if @needs_reading(level) { "{note}; {request}" } else { note })
 }
 
 fn Site.expect_row(self, row: Str, level: Int) {
@@ -1244,15 +1253,15 @@ fn Site.checked_run(self, rails: [Fitting]) -> Int {
   sections = result.stdout.split_text("\n\n").list()
   expect result.stderr == "" and sections.size == rails.size + 2
 
-  var cells = List<Text>(), clashing = 0
+  var cells = List<Text>(), to_measure = 0, clashing = 0
   for index, rail in rails {
     view = @seen_from(rail.guide)
     view.expect_section(sections[index + 1], rail_name(index), rail.levels)
     cells.append(rail.levels.map(level => view.expected_cell(level)))
+    to_measure += rail.levels.count(level => view.needs_reading(level))
     if not view.clash_lines().is_empty() { clashing += 1 }
   }
 
-  to_measure = cells.count(cell => cell == "MEASURE")
   with_reach = cells.count(cell => cell != "MEASURE" and cell != "CLASH")
   unread =
     Side.all.filter(side => not @readings().any(each => each.side == side)).map(side => side.name)
@@ -1299,30 +1308,52 @@ test "rails in trouble among sound ones are reported and counted" (
 
 // Few of a random site's readings fall within an estimate of the same wall, so here they all do.
 // The guide's own line reads that wall at both ends of the shaft, and perhaps once in between.
-test "estimates are compared with every other line's readings of their wall" (
-  rough: Site,
-  ends: [Distance; 2],
-  others: [(Level, LineNumber, Distance); 8],
-  is_clear: Bool,
-) with scenarios {
-  side = rough.guide.side
-  taken = others.map(((level, plumb, distance)) => Taken { level, side, plumb, distance })
-  inward = -6 * side.outward
-  guide = Guide {
-    ..rough.guide,
-    spot: if is_clear { Spot { x: inward, y: inward } } else { rough.guide.spot },
-  }
+data Crowded { rough: Site, ends: [Distance; 2], others: [(Level, LineNumber, Distance); 8] }
 
-  site = Site {
-    ..rough,
-    guide,
+fn Crowded.site(self) -> Site {
+  guide = @rough.guide
+  side = guide.side
+  taken = @others.map(((level, plumb, distance)) => Taken { level, side, plumb, distance })
+  Site {
+    ..@rough,
     spacing: 12,
-    own: [(0, ends[0]), (12, ends[1])] + rough.own.first_items(1),
+    own: [(0, @ends[0]), (12, @ends[1])] + @rough.own.first_items(1),
     taken: taken.filter(each => each.plumb != guide.plumb),
   }
+}
 
+test "estimates are compared with every other line's readings of their wall" (
+  crowded: Crowded,
+  is_clear: Bool,
+) with scenarios {
+  site = crowded.site()
+  inward = -6 * site.guide.side.outward
+  spot = if is_clear { Spot { x: inward, y: inward } } else { site.guide.spot }
+  rail = Fitting { guide: Guide { ..site.guide, spot }, levels: List.filled_by(13, i => i) }
+  with_tool(() => { _ = site.checked_run([rail]) })
+}
+
+// The height and the reason of each reading that's asked for, all of which the summary has to
+// count.
+fn Site.requests_at(self, spot: Spot) -> List<Text> {
+  placed = Site { ..self, guide: Guide { ..@guide, spot } }
+  report = run_command("-", input: placed.sheet_lines([]).join("\n")).stdout
+  requests = report.lines().filter_map(row => {
+    reason = try row.cut_text("take a reading here: ").1
+    "{try row.words().first()}: {reason}"
+  })
+
+  expect report.contains("Brackets to measure: {requests.size}. ")
+  requests
+}
+
+test "a rail is asked for the same readings wherever it stands" (crowded: Crowded, spot: Spot)
+    with scenarios {
+  // The other walls get readings too, so that the rail may clash with any of them.
+  own_wall = crowded.site()
+  site = Site { ..own_wall, taken: own_wall.taken + crowded.rough.taken }
   with_tool(() => {
-    _ = site.checked_run([Fitting { guide, levels: List.filled_by(13, i => i) }])
+    expect site.requests_at(spot) == site.requests_at(site.guide.spot)
   })
 }
 
@@ -1458,9 +1489,14 @@ fn Job.expect_report(self) {
 
   left_out = chosen.count(kind => kind is none)
   clashing = @rails.count(((rail, _)) => not @site.seen_from(rail.guide).clash_lines().is_empty())
+  to_measure = @rails.sum(((rail, _)) => {
+    view = @site.seen_from(rail.guide)
+    rail.levels.count(level => view.needs_reading(level))
+  })
+
   expect result.exit_code == if left_out == 0 and clashing == 0 { 0 } else { 1 }
   expect result.stdout.ends_with(
-    "Rails that clash: {clashing}.\n"
+    "Brackets to measure: {to_measure}. Rails that clash: {clashing}.\n"
       + "To order: {if ordered.is_empty() { "nothing" } else { ordered.join(", ") }}. "
       + "Brackets left out: {left_out}.\n{@advice(true).0}{@advice(false).0}"
   )

@@ -90,7 +90,7 @@ fn unmeasured_walls(survey: Survey) -> Text {
 fn summary(assessments: [Assessment]) -> Text {
   verdicts = assessments.flat_map(each => each.brackets.map(bracket => bracket.verdict))
   with_reach = verdicts.count(verdict => verdict is :reach(_, _))
-  to_measure = verdicts.count(verdict => verdict is :measure(_))
+  to_measure = assessments.sum(each => each.count_to_measure())
 
   // A clash at a bracket always comes with one at a landing: see no_clash_hides_between_landings.
   clashing = assessments.count(each => not each.landing_clashes.is_empty())

@@ -33,6 +33,14 @@ pub data Clash { wall: Wall, plumb: Text, basis: Basis, depth: Mm }
 
 pub type Verdict = reach(Mm, Basis) | clash(Clash) | measure(Doubt)
 
+// Why the bracket needs a reading, if it does.
+pub fn Verdict.doubt(self) -> Doubt? {
+  match self {
+    :reach(_, _) | :clash(_) => none
+    :measure(doubt) => doubt
+  }
+}
+
 pub data Bracket { height: Length, verdict: Verdict }
 pub data Assessment { rail: Rail, brackets: List<Bracket>, landing_clashes: List<Clash> }
 
@@ -326,6 +334,12 @@ pub fn Survey.assess(self, rail: Rail) -> Assessment {
     }
   }
 
+  // The readings alone decide which brackets are to be measured.
+  claim every i, height in rail.bracket_heights {
+    (result.brackets[i].verdict.doubt() is none)
+      == is_settled(self, @profile_of(rail.wall, rail.plumb), height)
+  }
+
   claim result.landing_clashes.is_empty() == clears_every_reading(self, rail.position)
   claim lists_each_clash(result.landing_clashes, self, rail.position)
 
@@ -365,6 +379,23 @@ pub fn Survey.assess(self, rail: Rail) -> Assessment {
 // Whether the rail is clear of the walls, and each of its brackets has a reach.
 pub fn Assessment.is_ready(self) -> Bool {
   @landing_clashes.is_empty() and @brackets.all(bracket => bracket.verdict is :reach(_, _))
+}
+
+pub fn Assessment.count_to_measure(self) -> Size {
+  @brackets.count(bracket => bracket.verdict.doubt() is not none)
+}
+
+// No move of a rail brings up a reading that wasn't asked for before it, or does away with one.
+pub proof fn a_move_changes_nothing_to_measure(survey: Survey, rail: Rail, placed: Rail) {
+  require placed == Rail { ..rail, position: placed.position }
+
+  spec before = survey.assess(rail)
+  spec after = survey.assess(placed)
+  claim every i, bracket in before.brackets {
+    (after.brackets[i].verdict.doubt() is none) == (bracket.verdict.doubt() is none)
+  }
+
+  claim after.count_to_measure() == before.count_to_measure()
 }
 
 // The least gap that any reading leaves between the position and the wall, if it has any readings.
