@@ -16,6 +16,7 @@
 10. Unless an axis says "No move", making the advised moves, by any amounts in their ranges, leaves no clash and no NO FIT.
 11. Pinning a rail changes no table, summary, order or exit code.
 12. I'm never advised to move a pinned rail.
+13. Where the rails stand never changes which brackets I'm asked to measure, or their count.
 
 ## Other rules
 - A reading of zero is refused.
@@ -28,7 +29,7 @@
 - A landing may leave out any reading. The limits then apply to the nearest landings that have it.
 - An estimate never mixes readings from two plumb lines.
 - A contradicted estimate's note names the reading with the greatest exact difference, which it rounds up to 0.1 mm. On a tie it names the lowest, and then the one whose plumb line is declared first.
-- A contradiction only takes away a reach. A contradicted estimate can still show a clash, and a MEASURE for any other reason keeps that reason.
+- A contradicted estimate can still show a clash, and a MEASURE for any other reason keeps that reason.
 - A reach that's halfway between two tenths is rounded up. A clash's depth is always rounded up, so it's never 0.0.
 - A bracket whose own wall isn't known says MEASURE, even if another wall clashes there. That clash is still listed at its landing.
 - A rail that clashes still gets reaches for its other brackets, even between two landings where it clashes with another wall that exceeds a limit there.

@@ -85,9 +85,13 @@ An estimate is also compared with every reading of the same wall that another pl
 
       2500.0  MEASURE  take a reading here: landing mid (plumb line B) is 68.3 off the estimate, which is over 15.0
 
-Readings at the estimate's two end heights aren't compared, since two lines may face different parts of a wall that's out of square. So that reading holds nothing back once the rail's own line has one at landing mid too.
+A bracket that says CLASH, with any wall, asks for that reading too if the estimate of its own wall is contradicted. It counts in "Brackets to measure":
 
-To answer a MEASURE, add a `landing` at that height with the new reading. It needn't be a real floor, or have the other walls. If there's already a landing at that height, put the reading under it.
+      1500.0  CLASH  10.0 inside the left wall (plumb line A), estimated between landings G and 1; take a reading here: landing mid (plumb line B) is 100.0 off the estimate, which is over 15.0
+
+Readings at the estimate's two end heights aren't compared, since two lines may face different parts of a wall that's out of square. So a reading at landing mid holds nothing back once the rail's own line has one there too.
+
+To answer a request for a reading, add a `landing` at that height with the new reading. It needn't be a real floor, or have the other walls. If there's already a landing at that height, put the reading under it.
 
 A refused sheet gets no report. Its problems go to standard error, as here, where line 16 has lost its minus sign:
 
@@ -181,11 +185,12 @@ A sheet with a line that can't be read, or is out of place, is refused before it
 - Each of a rail's bracket heights gets its own verdict.
 - A bracket gets a reach only if its wall was measured at that height, or at the nearest heights below and above within both limits. We call its wall known there. If it isn't known, the bracket says MEASURE, with a true reason.
 - No reach is estimated where a reading of that wall, between the estimate's two landings, is further from its straight line than the shift limit. So an estimated reach is within that limit of any gap that was measured to its wall at its height.
-- A bracket whose wall is known says MEASURE exactly when it would have had a reach from an estimate that's contradicted in that way. Its note names the reading that's furthest off, the lowest if there's a tie, with its plumb line and its difference rounded up to 0.1 mm. The comparison changes no other verdict.
+- A bracket whose wall is known says MEASURE exactly when it would have had a reach from an estimate that's contradicted in that way. One that says CLASH keeps its clash, and also asks for a reading exactly when its own wall's estimate is contradicted. Either request names the reading that's furthest off, the lowest if there's a tie, with its plumb line and its difference rounded up to 0.1 mm. The comparison changes no other verdict.
+- A bracket asks for a reading exactly when its own wall isn't known there, or that wall's estimate is contradicted. So moving a rail changes neither which of its brackets ask for one, nor their count.
 - A reach is the exact distance from the rail to the measured wall, or for an estimate to the straight line between its two readings, rounded to the nearest 0.1 mm. It's never negative, and an estimate is never outside the range of its two measured gaps.
 - A bracket whose wall is known says CLASH exactly when the rail is inside some wall that's known at that height, by however little. The clash names such a wall and its plumb line, the bracket's own if it can, and the depth rounded up to 0.1 mm.
 - A rail's clashes at landings are all the readings that put it inside a wall, and no others, each with its wall, plumb line, landing and exact depth. If it has none, no estimate between landings puts it inside one either.
-- Reversing either axis in the readings and positions changes no bracket's reach, nor whether it says CLASH or MEASURE.
+- Reversing either axis in the readings and positions changes no bracket's reach, nor whether it says CLASH or MEASURE, or asks for a reading.
 
 **Types, the order and the advice**
 

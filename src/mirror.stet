@@ -47,7 +47,7 @@ pub spec fn is_same_shaft(survey: Survey, rewritten: Survey) -> Bool {
 spec fn are_alike(verdict: Verdict, other: Verdict) -> Bool {
   match verdict {
     :reach(reach, _) => other is :reach(same, _) and same == reach
-    :clash(_) => other is :clash(_)
+    :clash(_, found) => other is :clash(_, same) and (same is none) == (found is none)
     :measure(_) => other is :measure(_)
   }
 }

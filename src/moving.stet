@@ -77,7 +77,7 @@ proof fn a_move_is_judged_where_it_ends(
 
 spec fn has_no_clash_or_misfit(assessment: Assessment) -> Bool {
   assessment.landing_clashes.is_empty()
-    and assessment.brackets.all(bracket => bracket.verdict is not :clash(_))
+    and assessment.brackets.all(bracket => bracket.verdict is not :clash(_, _))
     and covers_every_reach(assessment)
 }
 

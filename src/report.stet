@@ -36,6 +36,10 @@ fn doubt_text(doubt: Doubt, limits: Limits) -> Text {
   }
 }
 
+fn request_text(doubt: Doubt, limits: Limits) -> Text {
+  "take a reading here: {doubt_text(doubt, limits)}"
+}
+
 fn clash_text(clash: Clash) -> Text {
   "{clash.depth} inside the {clash.wall} wall (plumb line {clash.plumb}), {basis_text(clash.basis)}"
 }
@@ -58,9 +62,12 @@ fn bracket_row(rail: Rail, bracket: Bracket, limits: Limits) -> List<Text> {
       kind = if rail.type_for(bracket) is some(chosen) { chosen.name[..] } else { "NO FIT" }
       table_row(rail, height, "{reach}", kind, basis_text(basis))
     }
-    :clash(clash) => table_row(rail, height, "CLASH", "", clash_text(clash))
-    :measure(doubt) =>
-      table_row(rail, height, "MEASURE", "", "take a reading here: {doubt_text(doubt, limits)}")
+    :clash(clash, _) => {
+      var notes = clash_text(clash)
+      if bracket.verdict.doubt() is some(doubt) { notes.add("; {request_text(doubt, limits)}") }
+      table_row(rail, height, "CLASH", "", notes)
+    }
+    :measure(doubt) => table_row(rail, height, "MEASURE", "", request_text(doubt, limits))
   }
 }
 
@@ -90,7 +97,7 @@ fn unmeasured_walls(survey: Survey) -> Text {
 fn summary(assessments: [Assessment]) -> Text {
   verdicts = assessments.flat_map(each => each.brackets.map(bracket => bracket.verdict))
   with_reach = verdicts.count(verdict => verdict is :reach(_, _))
-  to_measure = assessments.sum(each => each.count_to_measure())
+  to_measure = verdicts.count(verdict => verdict.doubt() is not none)
 
   // A clash at a bracket always comes with one at a landing: see no_clash_hides_between_landings.
   clashing = assessments.count(each => not each.landing_clashes.is_empty())

@@ -31,12 +31,15 @@ pub data Rail {
 // A rail is `depth` inside a wall, according to readings from the plumb line.
 pub data Clash { wall: Wall, plumb: Text, basis: Basis, depth: Mm }
 
-pub type Verdict = reach(Mm, Basis) | clash(Clash) | measure(Doubt)
+// A clash comes with any contradiction of the estimate of the bracket's own wall, whichever wall
+// the rail is inside.
+pub type Verdict = reach(Mm, Basis) | clash(Clash, Contradiction?) | measure(Doubt)
 
 // Why the bracket needs a reading, if it does.
 pub fn Verdict.doubt(self) -> Doubt? {
   match self {
-    :reach(_, _) | :clash(_) => none
+    :reach(_, _) | :clash(_, none) => none
+    :clash(_, some(found)) => :contradicted(found)
     :measure(doubt) => doubt
   }
 }
@@ -84,20 +87,20 @@ spec fn describes(
 
 // Judges a bracket by one wall alone.
 fn Survey.verdict_against(self, profile: Profile, position: Point, height: Length) -> Verdict {
-  claim (result is :clash(_)) == is_inside(self, profile, position, height)
-  claim if result is :clash(clash) { describes(clash, self, profile, position, height) }
+  claim (result is :clash(_, _)) == is_inside(self, profile, position, height)
+  claim if result is :clash(clash, _) { describes(clash, self, profile, position, height) }
 
   match profile.look_up(height, @limits) {
     :unknown(doubt) => :measure(doubt)
     :known(basis) => match fit_at(@axes, profile, position, basis, height) {
       :clear_by(reach) => :reach(reach, basis)
       :inside_by(depth) =>
-        :clash(Clash { wall: profile.wall, plumb: profile.plumb.name, basis, depth })
+        :clash(Clash { wall: profile.wall, plumb: profile.plumb.name, basis, depth }, none)
     }
   }
 }
 
-// Judges a bracket that's fixed to `own_wall`, for a rail at the position. An estimated reach
+// Judges a bracket that's fixed to `own_wall`, for a rail at the position. An estimate of that wall
 // still has to be compared with the wall's other readings, which `brackets` does.
 fn Survey.provisional_verdict(self, own_wall: Profile, position: Point, height: Length) -> Verdict {
   claim if result is :reach(reach, basis) {
@@ -110,15 +113,15 @@ fn Survey.provisional_verdict(self, own_wall: Profile, position: Point, height: 
       and every profile in @profiles { not is_inside(self, profile, position, height) }
   }
 
-  claim result is :clash(_) or result == @verdict_against(own_wall, position, height)
+  claim result is :clash(_, none) or result == @verdict_against(own_wall, position, height)
   claim (result is :measure(_)) == (own_wall.look_up(height, @limits) is :unknown(_))
   claim if result is :measure(doubt) { is_justified(doubt, own_wall, @limits, height) }
-  claim if result is :clash(_) {
+  claim if result is :clash(_, _) {
     is_inside(self, own_wall, position, height)
       or any profile in @profiles { is_inside(self, profile, position, height) }
   }
 
-  claim if result is :clash(clash) {
+  claim if result is :clash(clash, _) {
     clash.depth > 0
       and if is_inside(self, own_wall, position, height) {
         describes(clash, self, own_wall, position, height)
@@ -131,25 +134,32 @@ fn Survey.provisional_verdict(self, own_wall: Profile, position: Point, height: 
   if verdict is not :reach(_, _) { return verdict }
 
   for profile in @profiles {
-    if @verdict_against(profile, position, height) is :clash(clash) { return :clash(clash) }
+    if @verdict_against(profile, position, height) is :clash(clash, _) {
+      return :clash(clash, none)
+    }
   }
 
   verdict
 }
 
-// Whether the verdict is the provisional one, except that a reach from a contradicted estimate has
-// become a request that names the worst reading.
+// Whether the verdict is the provisional one, except that a contradicted estimate of the bracket's
+// own wall brings a request that names the worst reading. That replaces a reach, but not a clash.
 spec fn is_final(
   verdict: Verdict,
   provisional: Verdict,
   survey: Survey,
   own_wall: Profile,
+  height: Length,
 ) -> Bool {
-  if provisional is :reach(_, :estimated(span))
+  if own_wall.look_up(height, survey.limits) is :known(:estimated(span))
       and not is_borne_out(survey.profiles, own_wall, span.below, span.above, survey.limits.shift) {
-    verdict is :measure(:contradicted(found))
+    verdict.doubt() is some(:contradicted(found))
       and found.difference > survey.limits.shift
       and is_worst(found, survey.profiles, own_wall, span)
+      and match provisional {
+        :clash(clash, _) => verdict == :clash(clash, found)
+        else => verdict == :measure(:contradicted(found))
+      }
   } else {
     verdict == provisional
   }
@@ -164,6 +174,7 @@ fn Survey.brackets(self, own_wall: Profile, position: Point, heights: [Length]) 
         @provisional_verdict(own_wall, position, height),
         self,
         own_wall,
+        height,
       )
   }
 
@@ -177,13 +188,18 @@ fn Survey.brackets(self, own_wall: Profile, position: Point, heights: [Length]) 
     }
 
     var verdict = @provisional_verdict(own_wall, position, height)
-    if verdict is :reach(_, :estimated(span)) {
+    if own_wall.look_up(height, @limits) is :known(:estimated(span)) {
       if compared != span {
         contradiction = worst_contradiction(@profiles, own_wall, span, @limits.shift)
         compared = span
       }
 
-      if contradiction is some(found) { verdict = :measure(:contradicted(found)) }
+      if contradiction is some(found) {
+        verdict = match verdict {
+          :clash(clash, _) => :clash(clash, found)
+          else => :measure(:contradicted(found))
+        }
+      }
     }
 
     brackets.push(Bracket { height, verdict })
@@ -292,12 +308,13 @@ proof fn only_a_settled_wall_gives_a_reach(
 ) {
   spec provisional = survey.provisional_verdict(own_wall, position, height)
 
-  require is_final(verdict, provisional, survey, own_wall)
+  require is_final(verdict, provisional, survey, own_wall, height)
 
   claim (verdict is :reach(_, _))
     == (provisional is :reach(_, _) and is_settled(survey, own_wall, height))
+  claim (verdict.doubt() is none) == is_settled(survey, own_wall, height)
 
-  if provisional is :reach(_, basis) {
+  if own_wall.look_up(height, survey.limits) is :known(basis) {
     neighbors_are_the_basis(own_wall, survey.limits, height, basis)
   }
 }
@@ -318,6 +335,7 @@ pub fn Survey.assess(self, rail: Rail) -> Assessment {
         @provisional_verdict(@profile_of(rail.wall, rail.plumb), rail.position, height),
         self,
         @profile_of(rail.wall, rail.plumb),
+        height,
       )
   }
 
@@ -345,7 +363,7 @@ pub fn Survey.assess(self, rail: Rail) -> Assessment {
 
   // The summary counts a rail as clashing by its landings alone.
   claim if result.landing_clashes.is_empty() {
-    every bracket in result.brackets { bracket.verdict is not :clash(_) }
+    every bracket in result.brackets { bracket.verdict is not :clash(_, _) }
   }
 
   claim result.is_ready() == can_go_in(self, rail)
@@ -367,8 +385,9 @@ pub fn Survey.assess(self, rail: Rail) -> Assessment {
 
   prove every i, height in rail.bracket_heights {
     (brackets[i].verdict is :reach(_, _))
-      == (@provisional_verdict(own_wall, rail.position, height) is :reach(_, _)
-        and is_settled(self, own_wall, height))
+        == (@provisional_verdict(own_wall, rail.position, height) is :reach(_, _)
+          and is_settled(self, own_wall, height))
+      and (brackets[i].verdict.doubt() is none) == is_settled(self, own_wall, height)
   } by {
     only_a_settled_wall_gives_a_reach(self, own_wall, rail.position, height, brackets[i].verdict)
   }
@@ -381,10 +400,6 @@ pub fn Assessment.is_ready(self) -> Bool {
   @landing_clashes.is_empty() and @brackets.all(bracket => bracket.verdict is :reach(_, _))
 }
 
-pub fn Assessment.count_to_measure(self) -> Size {
-  @brackets.count(bracket => bracket.verdict.doubt() is not none)
-}
-
 // No move of a rail brings up a reading that wasn't asked for before it, or does away with one.
 pub proof fn a_move_changes_nothing_to_measure(survey: Survey, rail: Rail, placed: Rail) {
   require placed == Rail { ..rail, position: placed.position }
@@ -395,7 +410,8 @@ pub proof fn a_move_changes_nothing_to_measure(survey: Survey, rail: Rail, place
     (after.brackets[i].verdict.doubt() is none) == (bracket.verdict.doubt() is none)
   }
 
-  claim after.count_to_measure() == before.count_to_measure()
+  claim after.brackets.count(bracket => bracket.verdict.doubt() is not none)
+    == before.brackets.count(bracket => bracket.verdict.doubt() is not none)
 }
 
 // The least gap that any reading leaves between the position and the wall, if it has any readings.

@@ -30,25 +30,25 @@ fn Survey.judge(self, x: Length, height: Length) -> Verdict {
 test "a bracket gets a reach, a clash or a request for a measurement" {
   survey = survey_with([])
   expect survey.judge(400, 1500) == :reach(90, :estimated(span(500, 480)))
-  expect survey.judge(495, 1500) is :clash(Clash { wall: :right, depth: 5, .. })
+  expect survey.judge(495, 1500) is :clash(Clash { wall: :right, depth: 5, .. }, none)
   expect survey.judge(400, 3000.1) is :measure(:above_highest(_))
 }
 
 test "the reach comes from the rail's own plumb line, but any line can show a clash" {
   survey = survey_with([measured(:right, plumb_b, span(450, 450))])
   expect survey.judge(400, 1500) is :reach(90, _)
-  expect survey.judge(460, 1500) is :clash(Clash { plumb: "B", depth: 10, .. })
+  expect survey.judge(460, 1500) is :clash(Clash { plumb: "B", depth: 10, .. }, none)
 }
 
 test "a rail inside a wall that it isn't fixed to gets no reach" {
   survey = survey_with([measured(:back, plumb_a, span(905, 885))])
   expect survey.judge(400, 0) is :reach(100, _)
-  expect survey.judge(400, 1500) is :clash(Clash { wall: :back, depth: 5, .. })
+  expect survey.judge(400, 1500) is :clash(Clash { wall: :back, depth: 5, .. }, none)
 }
 
 test "a bracket that's inside two walls names its own, though the other is deeper" {
   survey = survey_with([measured(:back, plumb_a, span(800, 800))])
-  expect survey.judge(495, 1500) is :clash(Clash { wall: :right, depth: 5, .. })
+  expect survey.judge(495, 1500) is :clash(Clash { wall: :right, depth: 5, .. }, none)
 }
 
 test "an exceeded limit on another wall doesn't hold a bracket back" {
