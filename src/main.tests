@@ -1341,9 +1341,49 @@ fn Site.expect_section(self, section: Str, name: Str, levels: [Int]) {
   expect lines[levels.size + 2..].sorted().join("\n") == @clash_lines().sorted().join("\n")
 }
 
-// Runs the sheet, compares its report with the model's, and returns the exit code.
-fn Site.checked_run(self, rails: [Fitting]) -> Int {
-  result = run_command("-", input: @lines_with(rails, []).join("\n"))
+// Where a rail's brackets go, after any move.
+data Placed { x: Int, y: Int, side: Side, levels: List<Int> }
+
+fn Fitting.placed(self, right: Int = 0, back: Int = 0) -> Placed {
+  Placed { x: @guide.spot.x + right, y: @guide.spot.y + back, side: @guide.side, levels: @levels }
+}
+
+fn Placed.repeats(self, other: Placed) -> Bool {
+  (@x, @y, @side) == (other.x, other.y, other.side)
+    and @levels.any(level => other.levels.has(level))
+}
+
+fn rail_line(sheet: Str, index: Int) -> Int {
+  at = sheet.lines().find_where(line => line.starts_with("rail {rail_name(index)} "))
+  1 + (at else panic("the sheet has that rail"))
+}
+
+// The sheet's refusal, if any of its rails repeats an earlier one.
+fn expected_refusal(sheet: Str, rails: [Placed]) -> CommandResult? {
+  var stderr = ""
+  for index, rail in rails {
+    first = rails[..index].find_where(earlier => rail.repeats(earlier)) else continue
+    stderr += "shaft-survey: line {rail_line(sheet, index)}: rail {rail_name(index)} has the same "
+      + "position and wall as rail {rail_name(first)} on line {rail_line(sheet, first)}, "
+      + "and shares a bracket height with it\n"
+  }
+
+  if stderr.is_empty() { none } else { CommandResult { exit_code: 2, stderr } }
+}
+
+// Returns the sheet's result, or none once it has checked the refusal of a repeated rail.
+fn run_unless_repeated(sheet: Str, rails: [Placed]) -> CommandResult? {
+  result = run_command("-", input: sheet)
+  refusal = expected_refusal(sheet, rails) else return result
+  expect result == refusal
+  none
+}
+
+// Runs the sheet, and compares the result with the model's. Returns the exit code, or none if a
+// rail is repeated.
+fn Site.checked_run(self, rails: [Fitting]) -> Int? {
+  sheet = @lines_with(rails, []).join("\n")
+  result = try run_unless_repeated(sheet, rails.map(rail => rail.placed()))
   sections = result.stdout.split_text("\n\n").list()
   expect result.stderr == "" and sections.size == rails.size + 2
 
@@ -1377,7 +1417,9 @@ test "a sheet whose rails are all sound succeeds" (rough: Site, plans: [Plan; 3]
   rails = plans.filter_map(plan => site.fitting(plan, true))
   if rails.is_empty() { return }
 
-  with_tool(() => { expect site.checked_run(rails) == 0 })
+  with_tool(() => {
+    if site.checked_run(rails) is some(exit_code) { expect exit_code == 0 }
+  })
 }
 
 test "rails in trouble among sound ones are reported and counted" (
@@ -1396,6 +1438,25 @@ test "rails in trouble among sound ones are reported and counted" (
   }
 
   if rails.is_empty() { return }
+
+  with_tool(() => { _ = site.checked_run(rails) })
+}
+
+// Rails that are placed at random seldom meet, so these have only a few places and heights.
+type Step = Int where 0 <= it <= 1
+type LowLevel = Int where 0 <= it <= 3
+
+data Neighbor { x: Step, y: Step, is_on_left: Bool, plumb: LineNumber, levels: [LowLevel; 2] }
+
+test "just the rails that repeat an earlier one are refused, and each names the first" (
+  site: Site,
+  neighbors: [Neighbor; 6],
+) with scenarios {
+  rails = neighbors.map(each => {
+    side = if each.is_on_left { Side.left } else { Side.right }
+    guide = Guide { spot: Spot { x: each.x, y: each.y }, side, plumb: each.plumb }
+    Fitting { guide, levels: Set.of(each.levels).keys().map(level => Int(level)) }
+  })
 
   with_tool(() => { _ = site.checked_run(rails) })
 }
@@ -1489,6 +1550,16 @@ fn Job.sheet(self, right: Int = 0, back: Int = 0) -> Text {
   lines.join("\n")
 }
 
+// Returns none if a rail is repeated, once the unpinned ones have moved that far.
+fn Job.run(self, right: Int = 0, back: Int = 0) -> CommandResult? {
+  var placed = List<Placed>()
+  for index, (rail, _) in @rails {
+    placed.push(if @pins.has(index) { rail.placed() } else { rail.placed(right, back) })
+  }
+
+  run_unless_repeated(@sheet(right, back), placed)
+}
+
 fn Job.best_kind(self, named: [Int], gap: F64) -> Int? {
   reach = gap.round().to_int() else panic("a gap is small")
   var best: Int? = none, most = -1
@@ -1570,7 +1641,7 @@ fn Job.checked_kinds(self, section: Str, rail: Fitting, named: [Int]) -> List<In
 }
 
 fn Job.expect_report(self) {
-  result = run_command("-", input: @sheet())
+  result = @run() else return
   sections = result.stdout.split_text("\n\n").list()
   expect result.stderr == "" and sections.size == @rails.size + 2
 
@@ -1639,10 +1710,11 @@ fn Job.expect_moves_to_mend(self, picks: [u8; 2]) {
   (_, along) = @advice(false)
   if across.is_empty() or along.is_empty() { return }
 
-  moved = @sheet(across[Int(picks[0]) % across.size], along[Int(picks[1]) % along.size])
+  right = across[Int(picks[0]) % across.size]
+  back = along[Int(picks[1]) % along.size]
   with_tool(() => {
     @expect_report()
-    result = run_command("-", input: moved)
+    result = @run(right, back) else return
     expect result.stdout.contains("To order: ")
     expect not ["CLASH", "NO FIT", "toward"].any(word => result.stdout.contains(word))
   })
@@ -1687,8 +1759,7 @@ test "pinning marks those rails' headings, and changes nothing else but the advi
   job = plan.job()
   headings = job.pins.map(index => "Rail {rail_name(index)} at ")
   with_tool(() => {
-    free = run_command("-", input: Job { ..job, pins: [] }.sheet())
-    pinned = run_command("-", input: job.sheet())
+    (some(free), some(pinned)) = (Job { ..job, pins: [] }.run(), job.run()) else return
     expected = without_advice(free.stdout).map(line => {
       if headings.any(start => line.starts_with(start)) { "{line}, pinned" } else { "{line}" }
     })

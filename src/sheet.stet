@@ -275,8 +275,26 @@ pub spec fn has_consistent_types(sheet: Sheet) -> Bool {
   }
 }
 
+// Whether no two brackets, of one rail or of two, would go in the same place on the same wall.
+spec fn has_no_doubled_bracket(rails: [Rail]) -> Bool {
+  every i, rail in rails {
+    every j, other in rails {
+      every a, height in rail.bracket_heights {
+        every b, other_height in other.bracket_heights {
+          if rail.position == other.position
+              and rail.wall == other.wall
+              and height == other_height {
+            i == j and a == b
+          }
+        }
+      }
+    }
+  }
+}
+
 pub fn read_sheet(text: [u8]) -> Sheet {
   claim if succeeds { has_consistent_types(result) }
+  claim if succeeds { has_no_doubled_bracket(result.rails) }
   claim succeeds
     == (syntax.parse(text) returns statements
       and gather(statements) returns draft
