@@ -17,6 +17,7 @@
 11. Pinning a rail changes no table, summary, order or exit code.
 12. I'm never advised to move a pinned rail.
 13. Where the rails stand never changes which brackets I'm asked to measure, or their count.
+14. An accepted sheet never has two brackets at the same position and height on the same wall.
 
 ## Other rules
 - A reading of zero is refused.
@@ -45,6 +46,7 @@
 - Lines may come in any order, except that readings go under their landing, and `brackets`, `use` and `pinned` under their rail. A `type` line among them doesn't end that landing or rail.
 - A sheet is refused if it has no rail, has a rail with no brackets, or names a plumb line or a type that it doesn't declare. So `use` is refused on a sheet with no types. Names and keywords are case-sensitive.
 - A sheet is refused if it repeats a direction, a limit, a name, a landing's height, a reading at one landing, or a bracket height, a `use` name or `pinned` on one rail.
+- A repeated rail's problem names the first rail that it repeats, even if that one is refused too. A rail that repeats both a name and a place gets a problem for each.
 - A slip that leaves the sheet well formed is read as it stands, and README.md warns of that.
 - Problems come in three rounds: lines that can't be read, then lines that are out of place, then signs and everything else. A run lists all the problems of the first round that has any.
 - A sign is judged by the first direction that's declared for its axis. If there's none, only a reading of zero is listed as wrong.

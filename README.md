@@ -59,6 +59,8 @@ Every number is in millimeters, with at most one decimal place, and within 10 km
 
 A rail is treated as a point, so give the position of its back, where the bracket meets it. Its width and any running clearance aren't checked. A wall is only checked for a clash at the heights where it was measured or may be estimated.
 
+A rail repeats an earlier one if it has the same x, y and wall, and they share a bracket height, as when a rail is copied and only renamed. That sheet is refused, whatever their plumb lines, `use` or `pinned`. Rails may share a position if their walls differ or they share no height.
+
 **A slip that leaves the sheet well formed is read as it stands, with no warning.** `brackets 2 500` is two brackets, and `2.5`, meant as meters, is 2.5 mm. A sheet that's cut short may lose brackets or rails, or read `7000` as `70`. A rail's position with the wrong sign may just get a very long reach. So check the report's rails, heights and reaches against your drawings before you order.
 
 ## The report
@@ -157,13 +159,13 @@ Pinning changes no table, summary, order or exit code. You may pin every rail, o
 
 **A pinned rail still has to fit where it stands.** If it's inside one of an axis's walls, or has a bracket on one of them that no type covers, that axis says "No move", whatever the other rails need. Mend that first, with another type for instance, and run the sheet again.
 
-Rails aren't checked against each other, so see for yourself that a move leaves room between the pinned rails and the rest.
+The advice doesn't check rails against each other, so see for yourself that a move leaves room between the pinned rails and the rest. If a move makes a rail repeat a pinned one, the new sheet is refused like any other.
 
 ## What's proved, and what's tested
 
 These are proved for every sheet. A bracket's verdict is what its row shows: a reach, a CLASH or a MEASURE.
 
-They only cover what the sheet measures. "No clash" says nothing about a wall at heights where it was neither measured nor estimated, or about one rail meeting another. A bracket that says MEASURE may still clash, or say NO FIT, once it's measured.
+They only cover what the sheet measures. "No clash" says nothing about a wall at heights where it was neither measured nor estimated, or about one rail meeting another, as it may after a move. A bracket that says MEASURE may still clash, or say NO FIT, once it's measured.
 
 **Reading the sheet**
 
@@ -177,7 +179,8 @@ They only cover what the sheet measures. "No clash" says nothing about a wall at
 
 A sheet with a line that can't be read, or is out of place, is refused before its signs are checked. For any other sheet:
 
-- It's accepted exactly when nothing is missing or repeated, every plumb line and type is declared, and every reading points at its wall.
+- It's accepted exactly when nothing is missing or repeated, every plumb line and type is declared, and every reading points at its wall. A rail counts as repeated if an earlier one has its position, its wall and one of its bracket heights.
+- If it's accepted, no two of its brackets have the same position and height on the same wall.
 - Its refusal lists the line of every reading that's zero, or that goes against the direction declared for its axis, whatever else is missing or repeated. The sign check lists no other line.
 
 **Reaches and clashes**
@@ -213,11 +216,11 @@ The proofs stop at the text on either side. These are only tested:
 
 - That a well-written line is accepted, and that a number such as `3.200` or `3,200` is refused.
 - That an unusual line ending can't join two lines, or hide one in a comment.
-- Printing a refusal, and the lines that it names for anything but a wrong sign.
+- Printing a refusal, and the lines that it names for anything but a wrong sign. That includes which rail a repeated one is said to repeat.
 - That the printed report shows what was worked out: every rail's heading, rows, notes and types, the summary, and the order and the advice for all of the sheet's rails.
 - That when two readings at one landing are equally far off an estimate, the note names the plumb line that's declared first.
 - That a whole sheet, rewritten with an axis reversed, gives the same dimensions, types, order and advice.
 - That adding `pinned` lines to a whole sheet changes only those rails' headings and the advice.
 - That a wrong command line, or a file that can't be read, gives exit code 2.
 
-The tests compare the command's report and exit code with a separate plain model, on generated shafts with up to four rails, of which none, some or all are in trouble. For types and advice, the model tries every type and every move in turn, with none, some or all of the rails pinned, and two tests make the advised moves and run the sheet again. They also run a sheet of 20,000 landings, one where 400,000 brackets share an estimate with 200,000 other readings inside it, and two with some 50 types and up to 400,000 different reaches, whose shortest moves are about 1 and 9 km. No rule relies on a check at run time.
+The tests compare the command's report and exit code with a separate plain model, on generated shafts with up to four rails, of which none, some or all are in trouble, and its refusal on six rails that often repeat one another. For types and advice, the model tries every type and every move in turn, with none, some or all of the rails pinned, and two tests make the advised moves and run the sheet again. They also run a sheet of 20,000 landings, one of 100,000 rails in one position, one where 400,000 brackets share an estimate with 200,000 other readings inside it, and two with some 50 types and up to 400,000 different reaches, whose shortest moves are about 1 and 9 km. No rule relies on a check at run time.

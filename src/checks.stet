@@ -1,7 +1,7 @@
 // Finds what a draft lacks, and where it contradicts itself.
-import ./draft { Draft, Landing }
+import ./draft { Draft, Landing, RailPlan }
 import ./profile { Plumb }
-import ./shaft { Axes, Axis, Length, Wall, is_signed_correctly, wall_ahead }
+import ./shaft { Axes, Axis, Length, Point, Wall, is_signed_correctly, wall_ahead }
 import ./syntax { LimitKind, Numbered, Problem, WallReading }
 
 pub fn declared_positive(draft: Draft, axis: Axis) -> Wall? {
@@ -173,6 +173,65 @@ pub spec fn repeats_no_reading(landings: [Numbered<Landing>]) -> Bool {
   }
 }
 
+// Where a bracket goes: its rail's position and wall, and its height.
+type Place = (Point, Wall, Length)
+
+spec fn has_bracket_at(rail: RailPlan, place: Place) -> Bool {
+  rail.heading.position == place.0
+    and rail.heading.wall == place.1
+    and rail.bracket_heights.any(height => height.value == place.2)
+}
+
+spec fn repeats_rail(rail: RailPlan, earlier: RailPlan) -> Bool {
+  rail.heading.position == earlier.heading.position
+    and rail.heading.wall == earlier.heading.wall
+    and any height in rail.bracket_heights {
+      earlier.bracket_heights.any(other => other.value == height.value)
+    }
+}
+
+pub spec fn repeats_no_rail(rails: [Numbered<RailPlan>]) -> Bool {
+  every j in 0..rails.size {
+    every i in 0..j { not repeats_rail(rails[j].value, rails[i].value) }
+  }
+}
+
+// Lists each rail that has a bracket where an earlier rail has one, and names the first such rail.
+fn repeated_rails(rails: [Numbered<RailPlan>]) -> List<Problem> {
+  claim result.is_empty() == repeats_no_rail(rails)
+
+  var first_rails = Map<Place, Size>(), problems = List<Problem>()
+  for at, rail in rails {
+    // The map has just the places so far, each with a rail that has a bracket there.
+    invariant problems.is_empty() == repeats_no_rail(rails[..at])
+    invariant every place, index in first_rails {
+      index < at and has_bracket_at(rails[index].value, place)
+    }
+
+    invariant every done in rails[..at] {
+      every height in done.value.bracket_heights {
+        first_rails.has((done.value.heading.position, done.value.heading.wall, height.value))
+      }
+    }
+
+    heading = rail.value.heading
+    places =
+      rail.value.bracket_heights.map(height => (heading.position, heading.wall, height.value))
+    if places.filter_map(place => first_rails.get(place)).min() is some(index) {
+      first = rails[index]
+      message = "rail {heading.name} has the same position and wall as rail "
+        + "{first.value.heading.name} on line {first.line}, and shares a bracket height with it"
+      problems.push(Problem { line: rail.line, message })
+    }
+
+    for place in places {
+      if not first_rails.has(place) { first_rails[place] = at }
+    }
+  }
+
+  problems
+}
+
 pub spec fn repeats_nothing(draft: Draft) -> Bool {
   draft.positives.all_distinct(each => each.value.axis)
     and draft.limits.all_distinct(each => each.value.kind)
@@ -181,6 +240,7 @@ pub spec fn repeats_nothing(draft: Draft) -> Bool {
     and draft.landings.all_distinct(each => each.value.name)
     and draft.landings.all_distinct(each => each.value.height)
     and draft.rails.all_distinct(each => each.value.heading.name)
+    and repeats_no_rail(draft.rails)
     and repeats_no_reading(draft.landings)
     and draft.rails.all(rail => rail.value.bracket_heights.all_distinct(each => each.value))
     and draft.rails.all(rail => rail.value.type_names.all_distinct(each => each.value))
@@ -197,6 +257,7 @@ fn repetitions(draft: Draft) -> List<Problem> {
     + repeats(draft.landings, landing => landing.name, landing => "landing {landing.name}")
     + repeats(draft.landings, landing => landing.height, landing => "a landing at {landing.height}")
     + repeats(draft.rails, rail => rail.heading.name, rail => "rail {rail.heading.name}")
+    + repeated_rails(draft.rails)
     + draft.landings.flat_map(landing => {
       repeats(
         landing.value.readings,

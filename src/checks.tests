@@ -118,7 +118,7 @@ test "a type is declared once, and a rail uses only declared types, once each" {
     "use S m M",
     "use S",
     "type M from 1 to 2",
-    "rail q x 0 y 0 wall left from A",
+    "rail q x 1 y 0 wall left from A",
     "brackets 1",
     "use S M M",
   ])
@@ -140,7 +140,7 @@ test "each rail may be pinned once, and a repeat is listed with the sheet's othe
     "rail r x 0 y 0 wall left from A",
     "pinned",
     "brackets 1",
-    "rail q x 0 y 0 wall left from A",
+    "rail q x 1 y 0 wall left from A",
     "pinned",
     "pinned",
     "brackets 1 1",
@@ -150,5 +150,32 @@ test "each rail may be pinned once, and a repeat is listed with the sheet's othe
       "14: this rail's 'pinned' is already given on line 13",
       "15: this rail's bracket at 1.0 is already given on line 15",
       "16: this rail's 'pinned' is already given on line 13",
+    ]
+}
+
+test "a repeated rail has one problem, which names the first rail that it shares a height with" {
+  same_place = "x 5 y 5 wall left from A"
+  alike = "has the same position and wall as rail"
+  expect complaints_after([
+    "rail a {same_place}\nbrackets 1 2",
+    "rail b {same_place}\nbrackets 3 2 1",
+    "rail c {same_place}\nbrackets 3 4",
+    "rail d {same_place}\nbrackets 4 3 2",
+  ])
+    == [
+      "11: rail b {alike} a on line 9, and shares a bracket height with it",
+      "13: rail c {alike} b on line 11, and shares a bracket height with it",
+      "15: rail d {alike} a on line 9, and shares a bracket height with it",
+    ]
+}
+
+test "a repeated rail is listed with the sheet's other problems, even a repeat of its name" {
+  expect complaints_after(["left 0 from A", "rail car x -0 y 0 wall left from B", "brackets 100"])
+    == [
+      "9: a reading of 0 has plumb line A touching the left wall",
+      "10: rail car is already given on line 6",
+      "10: rail car has the same position and wall as rail car on line 6, "
+        + "and shares a bracket height with it",
+      "10: the sheet has no plumb line named B",
     ]
 }

@@ -1003,6 +1003,25 @@ test "rails may share a position if their walls differ or they share no height" 
   expect_report(sheet, 0, report)
 }
 
+test "a move may be advised onto a pinned rail, and that sheet is then refused" with scenarios {
+  sheet = """
+    {three_walls}
+    rail car x -940 y 700 wall left from A
+      pinned
+      brackets 0
+    rail weight x -980 y 700 wall left from A
+      brackets 0
+    """
+  with_tool(() => {
+    result = run_command("-", input: "limit spacing 4000\nlimit shift 15\n{sheet}")
+    expect result.stdout.ends_with("Move the unpinned rails toward the right by 20.0 to 90.0.\n")
+  })
+
+  complaint = "line 19: rail weight has the same position and wall as rail car on line 16, "
+    + "and shares a bracket height with it"
+  expect_refusal(sheet.replace("x -980", "x -940"), complaint)
+}
+
 // The rest compares the command with a plain model, on generated shafts. The model works in whole
 // tenths of a millimeter, with right and back positive, and its numbers are small so that they
 // often land exactly on a landing, a limit or a wall.

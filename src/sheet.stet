@@ -242,6 +242,7 @@ fn validate(draft: Draft) -> Sheet {
   claim succeeds == is_acceptable(draft)
   claim if fails Refusal { problems } { problems == problems_of(draft) }
   claim if succeeds { is_faithful(draft, result) and has_consistent_types(result) }
+  claim if succeeds { has_no_doubled_bracket(result.rails) }
   claim if succeeds {
     declared_axes(draft) == result.survey.axes and every landing in draft.landings {
       every reading in landing.value.readings {
@@ -260,11 +261,14 @@ fn validate(draft: Draft) -> Sheet {
     shift: declared_limit(draft, :shift) else panic("a missing limit is refused"),
   }
 
-  Sheet {
+  sheet = Sheet {
     survey: Survey { axes, limits, profiles: profiles_of(draft) },
     rails: draft.rails.map(rail => rail_of(draft, rail.value)),
     types: draft.types.map(each => each.value),
   }
+
+  proof no_repeat_means_no_doubled_bracket(draft, sheet)
+  sheet
 }
 
 // Whether the types have different names, and each rail allows some of them unless there are none.
@@ -289,6 +293,29 @@ spec fn has_no_doubled_bracket(rails: [Rail]) -> Bool {
         }
       }
     }
+  }
+}
+
+proof fn sorting_adds_no_bracket(draft: Draft, plan: RailPlan, rail: Rail) {
+  require is_same_rail(draft, plan, rail) and plan.bracket_heights.all_distinct(each => each.value)
+
+  claim rail.bracket_heights.all_distinct(height => height)
+  claim every height in rail.bracket_heights {
+    plan.bracket_heights.any(each => each.value == height)
+  }
+}
+
+proof fn no_repeat_means_no_doubled_bracket(draft: Draft, sheet: Sheet) {
+  require is_well_formed(draft) and is_faithful(draft, sheet)
+
+  claim has_no_doubled_bracket(sheet.rails)
+
+  prove every i, rail in sheet.rails {
+    rail.bracket_heights.all_distinct(height => height) and every height in rail.bracket_heights {
+      draft.rails[i].value.bracket_heights.any(each => each.value == height)
+    }
+  } by {
+    sorting_adds_no_bracket(draft, draft.rails[i].value, rail)
   }
 }
 

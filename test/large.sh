@@ -103,3 +103,25 @@ code=0
 sed '/^rail R0 /a pinned' sheet | timeout 20 "$PROGRAM" - > out || code=$?
 test "$code" = 1
 test "$(tail -n 1 out)" = 'No move toward the left or right makes all the rails fit.'
+
+# 100,000 rails stand in one position, each at its own heights, so comparing every pair of them
+# would take minutes.
+awk 'BEGIN {
+  print "positive x right\npositive y back\nlimit spacing 10000000\nlimit shift 10"
+  print "plumb A x 0 y 0"
+  print "landing G at 0\nleft -500 from A\nlanding top at 10000000\nleft -500 from A"
+  for (i = 0; i < 100000; i++) {
+    printf "rail R%d x 0 y 0 wall left from A\nbrackets %d %d\n", i, i * 100, i * 100 + 50
+  }
+}' > sheet
+
+timeout 20 "$PROGRAM" sheet > out
+test "$(tail -n 1 out)" = \
+  'Brackets with a reach: 200000 of 200000. Brackets to measure: 0. Rails that clash: 0.'
+
+# Once they all share a height, every rail but the first repeats it.
+code=0
+sed 's/^brackets /brackets 1 /' sheet | timeout 20 "$PROGRAM" - > out 2> err || code=$?
+test "$code" = 2
+test ! -s out
+test "$(grep -c 'has the same position and wall as rail R0 on line 10,' err)" = 99999
