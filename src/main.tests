@@ -1022,6 +1022,30 @@ test "a move may be advised onto a pinned rail, and that sheet is then refused" 
   expect_refusal(sheet.replace("x -980", "x -940"), complaint)
 }
 
+test "a refusal shows the invisible characters in a word that looks right" with scenarios {
+  (indent, ending, complaint) = each(
+    (
+      "\u{a0}\u{a0}",
+      "",
+      "line 9: '<U+00A0><U+00A0>left' isn't "
+        + "positive, limit, plumb, landing, rail, brackets, type, use, pinned or a wall",
+    ),
+    ("  ", "\u{200b}", "line 10: the sheet has no plumb line named A<U+200B>"),
+  )
+  sheet = """
+    positive x right
+    positive y back
+    plumb A x 0 y 0
+    plumb B x 100 y 0
+    type S from 40 to 110
+    landing G at 0
+    {indent}left -1000 from A
+    rail car x -940 y 700 wall left from A{ending}
+      brackets 0
+    """
+  expect_refusal(sheet, complaint)
+}
+
 // The rest compares the command with a plain model, on generated shafts. The model works in whole
 // tenths of a millimeter, with right and back positive, and its numbers are small so that they
 // often land exactly on a landing, a limit or a wall.
