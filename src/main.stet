@@ -6,6 +6,7 @@ must not panic
 import cli
 import io
 import system
+import ./invisible { is_invisible }
 import ./report
 import ./sheet { read_sheet }
 import ./survey { can_go_in, covers_every_reach }
@@ -29,6 +30,10 @@ Options is cli.Cli { sheet as "SHEET" }
 fn complain(message: Str) { Log.line("shaft-survey: {system.unquoted_line(message)}") }
 
 fn print_refusal(refusal: Refusal) {
+  claim before complain(message) {
+    every char in message.chars { not is_invisible(char) }
+  }
+
   for problem in refusal.problems {
     place = if problem.line is some(line) { "line {line}: " } else { "" }
     complain("{place}{problem.message}")

@@ -1,0 +1,10 @@
+import unicode
+
+test "the invisible characters are Unicode's other space separators, and six more" {
+  others: [u32; 6] = [0xad, 0x200b, 0x200c, 0x200d, 0x2060, 0xfeff]
+  for code in u32(0)..=0x10_ffff {
+    char = Char.of(code) else continue
+    is_other_space = unicode.category(char) == :space_separator and char != ' '
+    expect is_invisible(char) == (is_other_space or others.has(code))
+  }
+}
