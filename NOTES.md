@@ -18,6 +18,7 @@
 12. I'm never advised to move a pinned rail.
 13. Where the rails stand never changes which brackets I'm asked to measure, or their count.
 14. An accepted sheet never has two brackets at the same position and height on the same wall.
+15. A refusal never shows an invisible character raw in a word from my sheet. README.md lists those characters.
 
 ## Other rules
 - A reading of zero is refused.

@@ -100,6 +100,8 @@ A refused sheet gets no report. Its problems go to standard error, as here, wher
     $ sed 's/-570/570/' examples/mill-street.txt | tmp/main -
     shaft-survey: line 16: 570.0 puts the left wall on the wrong side of plumb line A: positive x is toward the right, so a left reading has to be negative
 
+Where a refusal repeats a word from the sheet, it spells out any invisible character, as in `the sheet has no plumb line named A<U+200B>`. Those are every Unicode space separator but the plain space, U+00AD, U+200B to U+200D, U+2060 and U+FEFF. None of them separates words, and a report prints them as they are.
+
 | Exit code | Meaning |
 |-|-|
 | 0 | Every bracket has a reach, none says NO FIT, and nothing clashes. |
@@ -183,6 +185,8 @@ A sheet with a line that can't be read, or is out of place, is refused before it
 - If it's accepted, no two of its brackets have the same position and height on the same wall.
 - Its refusal lists the line of every reading that's zero, or that goes against the direction declared for its axis, whatever else is missing or repeated. The sign check lists no other line.
 
+No line of any refusal has an invisible character raw. Which characters those are, and how they're spelled out, is only tested.
+
 **Reaches and clashes**
 
 - Each of a rail's bracket heights gets its own verdict.
@@ -216,7 +220,7 @@ The proofs stop at the text on either side. These are only tested:
 
 - That a well-written line is accepted, and that a number such as `3.200` or `3,200` is refused.
 - That an unusual line ending can't join two lines, or hide one in a comment.
-- Printing a refusal, and the lines that it names for anything but a wrong sign. That includes which rail a repeated one is said to repeat.
+- The rest of printing a refusal, and the lines that it names for anything but a wrong sign. That includes which rail a repeated one is said to repeat.
 - That the printed report shows what was worked out: every rail's heading, rows, notes and types, the summary, and the order and the advice for all of the sheet's rails.
 - That when two readings at one landing are equally far off an estimate, the note names the plumb line that's declared first.
 - That a whole sheet, rewritten with an axis reversed, gives the same dimensions, types, order and advice.

@@ -10,3 +10,19 @@ pub fn is_invisible(char: Char) -> Bool {
     else => false
   }
 }
+
+// Writes each invisible character in the form <U+00A0>, and leaves the rest as they are.
+pub fn spell_out_invisible(text: Str) -> Text {
+  claim every char in result.chars { not is_invisible(char) }
+
+  var shown = ""
+  for char in text.chars {
+    if is_invisible(char) {
+      shown.add("<U+{Int(char).hex(4).upper_ascii()}>")
+    } else {
+      shown.push_char(char)
+    }
+  }
+
+  shown
+}

@@ -8,3 +8,8 @@ test "the invisible characters are Unicode's other space separators, and six mor
     expect is_invisible(char) == (is_other_space or others.has(code))
   }
 }
+
+test "only the invisible characters are spelled out" {
+  expect spell_out_invisible("Süd\u{202f}2 \u{2010}\u{2061}轨🛗\u{feff}")
+    == "Süd<U+202F>2 \u{2010}\u{2061}轨🛗<U+FEFF>"
+}

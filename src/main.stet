@@ -6,7 +6,7 @@ must not panic
 import cli
 import io
 import system
-import ./invisible { is_invisible }
+import ./invisible { is_invisible, spell_out_invisible }
 import ./report
 import ./sheet { read_sheet }
 import ./survey { can_go_in, covers_every_reach }
@@ -36,7 +36,7 @@ fn print_refusal(refusal: Refusal) {
 
   for problem in refusal.problems {
     place = if problem.line is some(line) { "line {line}: " } else { "" }
-    complain("{place}{problem.message}")
+    complain(spell_out_invisible("{place}{problem.message}"))
   }
 }
 
