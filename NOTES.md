@@ -1,7 +1,7 @@
 # Notes
 
 ## Open questions about the spec
-- What should the advice say when a pinned rail itself clashes or has a NO FIT? The ticket for `pinned` judges a move on the unpinned rails alone. That would advise a move, or none, and leave the pinned rail's trouble in place, against rule 10. So rule 10 is kept: an axis on which a pinned rail doesn't fit where it stands says "No move", even if the unpinned rails fit or could be moved to fit. To have a move for them there, rule 10 would have to be limited to the unpinned rails.
+None.
 
 ## Rules that must always hold
 1. A reading whose sign puts a wall on the wrong side is refused with its line number. It's never flipped, and its sheet gives no dimensions.

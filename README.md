@@ -63,6 +63,8 @@ A rail repeats an earlier one if it has the same x, y and wall, and they share a
 
 **A slip that leaves the sheet well formed is read as it stands, with no warning.** `brackets 2 500` is two brackets, and `2.5`, meant as meters, is 2.5 mm. A sheet that's cut short may lose brackets or rails, or read `7000` as `70`. A rail's position with the wrong sign may just get a very long reach. So check the report's rails, heights and reaches against your drawings before you order.
 
+**A comment can be such a slip.** Commenting out only a `rail` line gives the lines under it to the rail above, so comment out its `brackets`, `use` and `pinned` lines too. A `#` among bracket heights hides the rest of them on that line: `brackets 0 #1 1500 #2 3000` is one bracket.
+
 ## The report
 
     Lengths are in mm. Limits for an estimate: landing spacing 4000.0, wall shift 15.0.
@@ -141,7 +143,9 @@ The rails all move together, apart from any that are pinned, and the plumb lines
 | `Move all the rails toward the front by 2.5 or more.` | Nothing on the sheet ends the move. A wall with no readings isn't checked, so it may still be in the way. |
 | `No move toward the left or right makes all the rails fit.` | No move of any length fits. That includes when a pinned rail doesn't fit on this axis where it stands. |
 
-This is only advice: the tables and the order use the sheet's positions. So run the sheet again with the new positions before you order. A move answers no MEASURE.
+This is only advice: the tables and the order use the sheet's positions. So run the sheet again with the new positions before you order.
+
+**The advice leaves out the brackets to measure, so take those readings before you move anything.** They include any CLASH that asks for a reading. A move answers none of them, and once they're measured the advice may change, or no move may fit.
 
 ## Pinned rails
 
@@ -158,6 +162,8 @@ With that line in the sample, and types S from 5 to 90 and M from 80 to 170, the
     Move the unpinned rails toward the left by 6.9 to 158.1.
 
 Pinning changes no table, summary, order or exit code. You may pin every rail, or pin one on a sheet with no types, which still gets no advice.
+
+**`pinned` written above a rail pins the rail before it,** even after a blank line. So check which headings in the report say `pinned`.
 
 **A pinned rail still has to fit where it stands.** If it's inside one of an axis's walls, or has a bracket on one of them that no type covers, that axis says "No move", whatever the other rails need. Mend that first, with another type for instance, and run the sheet again.
 

@@ -57,3 +57,7 @@ The owner has already decided these:
 
 - A measured reach is never compared with another line. `plumb B x 100 y 0 / left -1050 from B / rail car x -900 y 0 wall left from A / brackets 0` gives 100.0 and exits with 0, where B would give 50.0.
 - A clash at a landing with no bracket takes nothing out of the order. `landing 1 at 3000 / left -900 from A / rail car x -940 y 0 wall left from A / brackets 0` says "To order: 1 of S. Brackets left out: 0.", for a rail that's 40.0 inside the wall. It does list the clash, and exits with 1.
+
+## 2027-01-06, the owner's answers
+
+None of the questions above is still open. A CLASH now asks for the reading that its estimate needs (6), and a repeated rail is refused (8). Everything else stays as built, and README.md warns of 3, 4 and 7.
