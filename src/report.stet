@@ -95,13 +95,19 @@ fn unmeasured_walls(survey: Survey) -> Text {
 }
 
 fn summary(assessments: [Assessment]) -> Text {
-  verdicts = assessments.flat_map(each => each.brackets.map(bracket => bracket.verdict))
-  with_reach = verdicts.count(verdict => verdict is :reach(_, _))
-  to_measure = verdicts.count(verdict => verdict.doubt() is not none)
+  // A verdict is large, so only what's counted is copied from it.
+  tallies = assessments.flat_map(each => {
+    each.brackets.map(
+      bracket => (bracket.verdict is :reach(_, _), bracket.verdict.doubt() is not none)
+    )
+  })
+
+  with_reach = tallies.count(((has_reach, _)) => has_reach)
+  to_measure = tallies.count(((_, needs_reading)) => needs_reading)
 
   // A clash at a bracket always comes with one at a landing: see no_clash_hides_between_landings.
   clashing = assessments.count(each => not each.landing_clashes.is_empty())
-  "Brackets with a reach: {with_reach} of {verdicts.size}. Brackets to measure: {to_measure}. "
+  "Brackets with a reach: {with_reach} of {tallies.size}. Brackets to measure: {to_measure}. "
     + "Rails that clash: {clashing}.\n"
 }
 

@@ -51,6 +51,15 @@ sed '/^landing L123456 /{n;s/.*/left -610.1 from B/;}' sheet | timeout 20 "$PROG
 test "$code" = 1
 test "$(grep -c 'MEASURE .* landing L123456 (plumb line B) is 10\.1 off' out)" = 399999
 
+# The rail is asked for the same readings if it's inside the wall.
+code=0
+sed '/^landing L123456 /{n;s/.*/left -610.1 from B/;}; s/^rail R x 0 /rail R x -520 /' sheet |
+  timeout 20 "$PROGRAM" - > out || code=$?
+test "$code" = 1
+test "$(grep -c 'CLASH .*; take a reading here: landing L123456 ' out)" = 399999
+test "$(tail -n 1 out)" = \
+  'Brackets with a reach: 0 of 399999. Brackets to measure: 399999. Rails that clash: 1.'
+
 # 400,000 brackets each have their own reach, from 500.1 to 40500.0. The first 47 types each fall
 # 0.1 short of spanning them, so the only moves that fit are some 9 km long.
 awk 'BEGIN {
