@@ -502,7 +502,6 @@ pub proof fn a_clear_rail_reaches_its_settled_gaps(survey: Survey, rail: Rail, i
 
   height = rail.bracket_heights[index]
   own_wall = survey.profile_of(rail.wall, rail.plumb)
-  only_a_settled_wall_gives_a_reach(survey, own_wall, rail.position, height, verdict)
   if verdict is :reach(reach, basis) {
     prove own_wall.look_up(height, survey.limits) == :known(basis)
     gap = exact_gap(survey.axes, own_wall, rail.position, basis, height)
