@@ -1,12 +1,13 @@
 // These tests run the real main on a simulated machine.
 import server/scenarios { CommandResult, run_command, start_command }
+import ./tests/sheets { expect_refusal, expect_report, limits, with_limits }
 
 const sample_bytes: [u8] = embed "../examples/mill-street.txt"
 const report_bytes: [u8] = embed "../examples/mill-street.report.txt"
 
 fn sample() -> Text { sample_bytes.utf8_lossy() }
 
-fn with_tool(scene: fn()) {
+pub fn with_tool(scene: fn()) {
   scenarios.run(main, autostart: false, files: [("sheet", sample())], scene)
 }
 
@@ -64,13 +65,11 @@ test "one rail in trouble fails the run, wherever it's listed" with scenarios {
   })
 }
 
+const wrong_sign = "line 16: 570.0 puts the left wall on the wrong side of plumb line A: "
+  + "positive x is toward the right, so a left reading has to be negative"
+
 test "a wrong sign is refused with its line number, and nothing else is printed" with scenarios {
-  stderr = "shaft-survey: line 16: 570.0 puts the left wall on the wrong side of plumb line A: "
-    + "positive x is toward the right, so a left reading has to be negative\n"
-  with_tool(() => {
-    expect run_command("-", input: sample().replace("-570", "570"))
-      == CommandResult { exit_code: 2, stderr }
-  })
+  expect_refusal(sample().replace("-570", "570"), [wrong_sign])
 }
 
 test "a comment that ends with a lone CR doesn't hide the bracket below it" with scenarios {
@@ -83,22 +82,12 @@ test "a comment that ends with a lone CR doesn't hide the bracket below it" with
 }
 
 test "an omission is refused without a line number" with scenarios {
-  with_tool(() => {
-    expect run_command("-", input: sample().replace("limit shift 15", "")) == CommandResult {
-      exit_code: 2,
-      stderr: "shaft-survey: the sheet has no 'limit shift' line\n",
-    }
-  })
+  expect_refusal(sample().replace("limit shift 15", ""), ["the sheet has no 'limit shift' line"])
 }
 
 test "a wrong sign on x is listed even if y has no direction" with scenarios {
   sheet = sample().replace("positive y back", "").replace("-570", "570")
-  stderr = "shaft-survey: the sheet has no 'positive y' line\n"
-    + "shaft-survey: line 16: 570.0 puts the left wall on the wrong side of plumb line A: "
-    + "positive x is toward the right, so a left reading has to be negative\n"
-  with_tool(() => {
-    expect run_command("-", input: sheet) == CommandResult { exit_code: 2, stderr }
-  })
+  expect_refusal(sheet, ["the sheet has no 'positive y' line", wrong_sign])
 }
 
 test "a missing file, a missing operand and --help" with scenarios {
@@ -115,16 +104,6 @@ test "a reader that goes away ends the tool with 141" with scenarios {
     process = start_command("sheet")
     process.close_output()
     expect process.wait_for_exit(1m) == 141
-  })
-}
-
-// Expects these lines below the report's heading, for a sheet that has the sample's limits.
-fn expect_report(sheet: Str, exit_code: u8, report: Str) {
-  input = "limit spacing 4000\nlimit shift 15\n{sheet}\n"
-  heading = "Lengths are in mm. Limits for an estimate: landing spacing 4000.0, wall shift 15.0."
-  with_tool(() => {
-    expect run_command("-", input: input)
-      == CommandResult { exit_code, stdout: "{heading}\n\n{report}\n" }
   })
 }
 
@@ -158,7 +137,7 @@ test "a reading from another plumb line holds back the estimate that it contradi
     Walls with no readings, and so no check for clashes: right, front, back.
     Brackets with a reach: 3 of 5. Brackets to measure: 2. Rails that clash: 0.
     """
-  expect_report(sheet, 1, report)
+  expect_report(with_limits(sheet), 1, report)
 }
 
 test "a reading at either end of an estimate holds nothing back" with scenarios {
@@ -191,7 +170,7 @@ test "a reading at either end of an estimate holds nothing back" with scenarios 
     Walls with no readings, and so no check for clashes: right, front, back.
     Brackets with a reach: 5 of 5. Brackets to measure: 0. Rails that clash: 0.
     """
-  expect_report(sheet, 0, report)
+  expect_report(with_limits(sheet), 0, report)
 }
 
 test "a difference at the shift limit is allowed, and other walls aren't compared" with scenarios {
@@ -221,7 +200,7 @@ test "a difference at the shift limit is allowed, and other walls aren't compare
     Walls with no readings, and so no check for clashes: front, back.
     Brackets with a reach: 2 of 2. Brackets to measure: 0. Rails that clash: 0.
     """
-  expect_report(sheet, 0, report)
+  expect_report(with_limits(sheet), 0, report)
 }
 
 test "a difference that's over the limit by under a tenth is rounded up" with scenarios {
@@ -248,7 +227,7 @@ test "a difference that's over the limit by under a tenth is rounded up" with sc
     Walls with no readings, and so no check for clashes: left, right, front.
     Brackets with a reach: 1 of 2. Brackets to measure: 1. Rails that clash: 0.
     """
-  expect_report(sheet, 1, report)
+  expect_report(with_limits(sheet), 1, report)
 }
 
 test "of equal differences, the note names the lowest, and then the first plumb line"
@@ -281,7 +260,7 @@ test "of equal differences, the note names the lowest, and then the first plumb 
     Walls with no readings, and so no check for clashes: right, front, back.
     Brackets with a reach: 0 of 1. Brackets to measure: 1. Rails that clash: 0.
     """
-  expect_report(sheet, 1, report)
+  expect_report(with_limits(sheet), 1, report)
 }
 
 test "a contradiction adds to a clash, and leaves another request as it is" with scenarios {
@@ -314,7 +293,7 @@ test "a contradiction adds to a clash, and leaves another request as it is" with
     Walls with no readings, and so no check for clashes: right, front, back.
     Brackets with a reach: 0 of 3. Brackets to measure: 3. Rails that clash: 1.
     """
-  expect_report(sheet, 1, report)
+  expect_report(with_limits(sheet), 1, report)
 }
 
 test "a CLASH asks for a reading if its estimate is contradicted" with scenarios {
@@ -347,7 +326,7 @@ test "a CLASH asks for a reading if its estimate is contradicted" with scenarios
     To order: nothing. Brackets left out: 2.
     Move all the rails toward the right by 50.0 to 120.0.
     """
-  expect_report(sheet, 1, report)
+  expect_report(with_limits(sheet), 1, report)
 }
 
 test "a CLASH with another wall asks for a reading of the bracket's own" with scenarios {
@@ -393,7 +372,7 @@ test "a CLASH with another wall asks for a reading of the bracket's own" with sc
     Walls with no readings, and so no check for clashes: right, front.
     Brackets with a reach: 1 of 6. Brackets to measure: 3. Rails that clash: 1.
     """
-  expect_report(sheet, 1, report)
+  expect_report(with_limits(sheet), 1, report)
 }
 
 test "a CLASH asks for no reading if only the wall that it's inside is contradicted"
@@ -427,7 +406,7 @@ test "a CLASH asks for no reading if only the wall that it's inside is contradic
     To order: nothing. Brackets left out: 1.
     Move all the rails toward the front by 5.0 or more.
     """
-  expect_report(sheet, 1, report)
+  expect_report(with_limits(sheet), 1, report)
 }
 
 test "an undeclared type, or one whose ends are swapped, is refused at its line" with scenarios {
@@ -438,8 +417,6 @@ test "an undeclared type, or one whose ends are swapped, is refused at its line"
   sheet = """
     positive x right
     positive y back
-    limit spacing 4000
-    limit shift 15
     plumb A x 0 y 0
     landing G at 0
       left -1000 from A
@@ -447,10 +424,7 @@ test "an undeclared type, or one whose ends are swapped, is refused at its line"
       brackets 0
     {ending}
     """
-  with_tool(() => {
-    expect run_command("-", input: sheet)
-      == CommandResult { exit_code: 2, stderr: "shaft-survey: line 10: {complaint}\n" }
-  })
+  expect_refusal(with_limits(sheet), ["line 10: {complaint}"])
 }
 
 test "a bracket that none of its rail's types covers fails the run" with scenarios {
@@ -512,12 +486,11 @@ test "each bracket gets the allowed type with the most to spare, and is ordered"
     Brackets with a reach: 6 of 6. Brackets to measure: 0. Rails that clash: 0.
     To order: 3 of S, 1 of M, 2 of weight-arm. Brackets left out: 0.
     """
-  expect_report(sheet, 0, report)
+  expect_report(with_limits(sheet), 0, report)
 }
 
 test "a move has to clear a clash, and give the clashing bracket a type" with scenarios {
-  sheet = sample().replace("limit spacing 4000\nlimit shift 15\n", "")
-    + "type S from 20 to 90\ntype M from 80 to 150"
+  sheet = sample() + "type S from 20 to 90\ntype M from 80 to 150"
   report = """
     Rail car-left at x -850.0, y 700.0, fixed to the left wall (plumb line A)
       Height    Reach  Type    Notes
@@ -569,7 +542,7 @@ test "each axis gets its own move, and one that nothing ends says so" with scena
     Move all the rails toward the left by 5.0 to 45.0.
     Move all the rails toward the front by 2.5 or more.
     """
-  expect_report(sheet, 1, report)
+  expect_report(with_limits(sheet), 1, report)
 }
 
 test "a tie goes to the right, and the move goes on through types that meet" with scenarios {
@@ -595,7 +568,7 @@ test "a tie goes to the right, and the move goes on through types that meet" wit
     To order: nothing. Brackets left out: 1.
     Move all the rails toward the right by 10.0 to 100.0.
     """
-  expect_report(sheet, 1, report)
+  expect_report(with_limits(sheet), 1, report)
 }
 
 test "an axis that no move fits doesn't hold back the other's advice" with scenarios {
@@ -634,7 +607,7 @@ test "an axis that no move fits doesn't hold back the other's advice" with scena
     No move toward the left or right makes all the rails fit.
     Move all the rails toward the front by 10.0 to 70.0.
     """
-  expect_report(sheet, 1, report)
+  expect_report(with_limits(sheet), 1, report)
 }
 
 test "types go by the printed reach, and a move ignores a contradicted bracket" with scenarios {
@@ -667,7 +640,7 @@ test "types go by the printed reach, and a move ignores a contradicted bracket" 
     To order: 1 of S. Brackets left out: 2.
     Move all the rails toward the left by 0.1 to 40.0.
     """
-  expect_report(sheet, 1, report)
+  expect_report(with_limits(sheet), 1, report)
 }
 
 // With the two limits, this takes up a sheet's first 15 lines.
@@ -708,7 +681,7 @@ test "a rail may be pinned on a sheet with no types, which gets no advice" with 
 
     Brackets with a reach: 2 of 2. Brackets to measure: 0. Rails that clash: 1.
     """
-  expect_report(sheet, 1, report)
+  expect_report(with_limits(sheet), 1, report)
 }
 
 test "a `pinned` that's repeated, out of place or followed by a word is refused in its round"
@@ -720,11 +693,8 @@ test "a `pinned` that's repeated, out of place or followed by a word is refused 
     ("pinned\n{car}\npinned\npinned", "17: 'pinned' has to be listed under its rail"),
     ("pinned\n{car}\npinned car", "19: expected 'pinned' with nothing after it"),
   )
-  input = "limit spacing 4000\nlimit shift 15\n{four_walls}\ntype S from 40 to 110\n{ending}\n"
-  with_tool(() => {
-    expect run_command("-", input: input)
-      == CommandResult { exit_code: 2, stderr: "shaft-survey: line {complaint}\n" }
-  })
+  sheet = "{four_walls}\ntype S from 40 to 110\n{ending}"
+  expect_refusal(with_limits(sheet), ["line {complaint}"])
 }
 
 test "only the unpinned rails are advised to move" with scenarios {
@@ -754,7 +724,7 @@ test "only the unpinned rails are advised to move" with scenarios {
     To order: 4 of S. Brackets left out: 2.
     Move the unpinned rails toward the front by 6.0 to 70.0.
     """
-  expect_report(sheet, 1, report)
+  expect_report(with_limits(sheet), 1, report)
 }
 
 test "a pinned rail doesn't go along with a move on its own axis" with scenarios {
@@ -784,7 +754,7 @@ test "a pinned rail doesn't go along with a move on its own axis" with scenarios
     To order: 2 of S. Brackets left out: 3.
     Move the unpinned rails toward the right by 20.0 to 84.0.
     """
-  expect_report(sheet, 1, report)
+  expect_report(with_limits(sheet), 1, report)
 }
 
 test "a move of the unpinned rails that nothing ends says so" with scenarios {
@@ -818,7 +788,7 @@ test "a move of the unpinned rails that nothing ends says so" with scenarios {
     To order: 1 of S. Brackets left out: 1.
     Move the unpinned rails toward the left by 10.0 or more.
     """
-  expect_report(sheet, 1, report)
+  expect_report(with_limits(sheet), 1, report)
 }
 
 test "no move fits if the unpinned rails need opposite ones" with scenarios {
@@ -850,7 +820,7 @@ test "no move fits if the unpinned rails need opposite ones" with scenarios {
     To order: 1 of S. Brackets left out: 2.
     No move toward the left or right makes all the rails fit.
     """
-  expect_report(sheet, 1, report)
+  expect_report(with_limits(sheet), 1, report)
 }
 
 test "every rail may be pinned" with scenarios {
@@ -876,7 +846,7 @@ test "every rail may be pinned" with scenarios {
     Brackets with a reach: 2 of 2. Brackets to measure: 0. Rails that clash: 0.
     To order: 2 of S. Brackets left out: 0.
     """
-  expect_report(sheet, 0, report)
+  expect_report(with_limits(sheet), 0, report)
 }
 
 test "a pinned rail's NO FIT leaves its axis with no move, and the other with its advice"
@@ -906,7 +876,7 @@ test "a pinned rail's NO FIT leaves its axis with no move, and the other with it
     No move toward the left or right makes all the rails fit.
     Move the unpinned rails toward the front by 10.0 to 80.0.
     """
-  expect_report(sheet, 1, report)
+  expect_report(with_limits(sheet), 1, report)
 }
 
 // With the two limits, this takes up a sheet's first 15 lines.
@@ -926,14 +896,6 @@ const three_walls = """
     back 1650 from A
   """
 
-// Expects one complaint, for a sheet that begins with the sample's limits.
-fn expect_refusal(sheet: Str, complaint: Str) {
-  with_tool(() => {
-    expect run_command("-", input: "limit spacing 4000\nlimit shift 15\n{sheet}\n")
-      == CommandResult { exit_code: 2, stderr: "shaft-survey: {complaint}\n" }
-  })
-}
-
 test "a rail that was copied and only renamed is refused" with scenarios {
   sheet = """
     {three_walls}
@@ -944,7 +906,7 @@ test "a rail that was copied and only renamed is refused" with scenarios {
     """
   complaint = "line 18: rail weight has the same position and wall as rail car on line 16, "
     + "and shares a bracket height with it"
-  expect_refusal(sheet, complaint)
+  expect_refusal(with_limits(sheet), [complaint])
 }
 
 test "one shared height repeats a rail, whatever its plumb line, types or pin" with scenarios {
@@ -962,7 +924,7 @@ test "one shared height repeats a rail, whatever its plumb line, types or pin" w
     """
   complaint = "line 21: rail weight has the same position and wall as rail car-left on line 16, "
     + "and shares a bracket height with it"
-  expect_refusal(sheet, complaint)
+  expect_refusal(with_limits(sheet), [complaint])
 }
 
 test "rails may share a position if their walls differ or they share no height" with scenarios {
@@ -1000,7 +962,7 @@ test "rails may share a position if their walls differ or they share no height" 
     Brackets with a reach: 6 of 6. Brackets to measure: 0. Rails that clash: 0.
     To order: 6 of S. Brackets left out: 0.
     """
-  expect_report(sheet, 0, report)
+  expect_report(with_limits(sheet), 0, report)
 }
 
 test "a move may be advised onto a pinned rail, and that sheet is then refused" with scenarios {
@@ -1013,13 +975,13 @@ test "a move may be advised onto a pinned rail, and that sheet is then refused" 
       brackets 0
     """
   with_tool(() => {
-    result = run_command("-", input: "limit spacing 4000\nlimit shift 15\n{sheet}")
+    result = run_command("-", input: with_limits(sheet))
     expect result.stdout.ends_with("Move the unpinned rails toward the right by 20.0 to 90.0.\n")
   })
 
   complaint = "line 19: rail weight has the same position and wall as rail car on line 16, "
     + "and shares a bracket height with it"
-  expect_refusal(sheet.replace("x -980", "x -940"), complaint)
+  expect_refusal(with_limits(sheet.replace("x -980", "x -940")), [complaint])
 }
 
 test "a refusal shows the invisible characters in a word that looks right" with scenarios {
@@ -1043,7 +1005,7 @@ test "a refusal shows the invisible characters in a word that looks right" with 
     rail car x -940 y 700 wall left from A{ending}
       brackets 0
     """
-  expect_refusal(sheet, complaint)
+  expect_refusal(with_limits(sheet), [complaint])
 }
 
 const invisible_codes: List<Text> = [
