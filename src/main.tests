@@ -1,93 +1,23 @@
 // These tests run the real main on a simulated machine.
 import server/scenarios { CommandResult, run_command, start_command }
-import ./tests/sheets { expect_refusal, expect_report, limits, with_limits }
+import ./tests/sheets { expect_refusal, expect_report, refusal, sample_without_rails, with_limits }
 
 const sample_bytes: [u8] = embed "../examples/mill-street.txt"
 const report_bytes: [u8] = embed "../examples/mill-street.report.txt"
 
-fn sample() -> Text { sample_bytes.utf8_lossy() }
+pub fn sample() -> Text { sample_bytes.utf8_lossy() }
+pub fn sample_report() -> Text { report_bytes.utf8_lossy() }
 
 pub fn with_tool(scene: fn()) {
   scenarios.run(main, autostart: false, files: [("sheet", sample())], scene)
 }
 
 test "the sample's report is the same from a file and from standard input" with scenarios {
-  expected = CommandResult { exit_code: 1, stdout: report_bytes.utf8_lossy() }
+  expected = CommandResult { exit_code: 1, stdout: sample_report() }
   with_tool(() => {
     expect run_command("sheet") == expected
     expect run_command("-", input: sample()) == expected
   })
-}
-
-test "the sample succeeds once it has more readings and the clash is mended" with scenarios {
-  mended = sample().replace("x 985", "x 900") + """
-    landing extra at 5000
-      left -558 from A
-    landing head at 7500
-      right +529 from B
-    """
-  with_tool(() => {
-    result = run_command("-", input: mended)
-    expect result.exit_code == 0
-    expect result.stdout.contains("5000.0  158.0  measured at landing extra\n")
-    expect result.stdout.ends_with(
-      "\n\nBrackets with a reach: 7 of 7. Brackets to measure: 0. Rails that clash: 0.\n"
-    )
-  })
-}
-
-test "one rail in trouble fails the run, wherever it's listed" with scenarios {
-  (trouble, summary) = each(
-    (
-      "x 900 y 0 wall right from B\nbrackets 6401",
-      "2 of 3. Brackets to measure: 1. Rails that clash: 0.",
-    ),
-    (
-      "x 995 y 0 wall right from B\nbrackets 3200",
-      "2 of 3. Brackets to measure: 0. Rails that clash: 1.",
-    ),
-    // This one's bracket is clear, and the clash is only at landing 2.
-    (
-      "x 985 y 0 wall right from B\nbrackets 500",
-      "3 of 3. Brackets to measure: 0. Rails that clash: 1.",
-    ),
-  )
-  var rails: List<Text> = [
-    "rail car-left x -850 y 700 wall left from A\nbrackets 2500",
-    "rail car-right x 850 y 700 wall right from B\nbrackets 2500",
-  ]
-  rails.insert(each(0..3), "rail weight {trouble}")
-  (readings, _) = sample_bytes.cut_bytes("rail ")
-  with_tool(() => {
-    result = run_command("-", input: readings.utf8_lossy() + rails.join("\n"))
-    expect result.exit_code == 1
-    expect result.stdout.ends_with("\nBrackets with a reach: {summary}\n")
-  })
-}
-
-const wrong_sign = "line 16: 570.0 puts the left wall on the wrong side of plumb line A: "
-  + "positive x is toward the right, so a left reading has to be negative"
-
-test "a wrong sign is refused with its line number, and nothing else is printed" with scenarios {
-  expect_refusal(sample().replace("-570", "570"), [wrong_sign])
-}
-
-test "a comment that ends with a lone CR doesn't hide the bracket below it" with scenarios {
-  sheet = sample().replace("0 2500 5000", "0 2500 5000  # and one in the headroom\rbrackets 7000")
-  with_tool(() => {
-    result = run_command("-", input: sheet)
-    expect result.exit_code == 2 and result.stdout == ""
-    expect result.stderr.starts_with("shaft-survey: line 27: ")
-  })
-}
-
-test "an omission is refused without a line number" with scenarios {
-  expect_refusal(sample().replace("limit shift 15", ""), ["the sheet has no 'limit shift' line"])
-}
-
-test "a wrong sign on x is listed even if y has no direction" with scenarios {
-  sheet = sample().replace("positive y back", "").replace("-570", "570")
-  expect_refusal(sheet, ["the sheet has no 'positive y' line", wrong_sign])
 }
 
 test "a missing file, a missing operand and --help" with scenarios {
@@ -105,308 +35,6 @@ test "a reader that goes away ends the tool with 141" with scenarios {
     process.close_output()
     expect process.wait_for_exit(1m) == 141
   })
-}
-
-test "a reading from another plumb line holds back the estimate that it contradicts"
-    with scenarios {
-  sheet = """
-    positive x right
-    positive y back
-    plumb A x -450 y 0
-    plumb B x 450 y 0
-    landing G at 0
-      left -562 from A
-    landing mid at 2500
-      left -1400 from B
-    landing 1 at 3200
-      left -570 from A
-    landing 2 at 6400
-      left -566 from A
-    rail car-left x -850 y 700 wall left from A
-      brackets 0 1000 2500 3200 4800
-    """
-  report = """
-    Rail car-left at x -850.0, y 700.0, fixed to the left wall (plumb line A)
-      Height    Reach  Notes
-         0.0    162.0  measured at landing G
-      1000.0  MEASURE  take a reading here: landing mid (plumb line B) is 68.3 off the estimate, which is over 15.0
-      2500.0  MEASURE  take a reading here: landing mid (plumb line B) is 68.3 off the estimate, which is over 15.0
-      3200.0    170.0  measured at landing 1
-      4800.0    168.0  estimated between landings 1 and 2
-
-    Walls with no readings, and so no check for clashes: right, front, back.
-    Brackets with a reach: 3 of 5. Brackets to measure: 2. Rails that clash: 0.
-    """
-  expect_report(with_limits(sheet), 1, report)
-}
-
-test "a reading at either end of an estimate holds nothing back" with scenarios {
-  sheet = """
-    positive x right
-    positive y back
-    plumb A x -450 y 0
-    plumb B x 450 y 0
-    landing G at 0
-      left -562 from A
-    landing mid at 2500
-      left -1400 from B
-      left -565 from A
-    landing 1 at 3200
-      left -570 from A
-    landing 2 at 6400
-      left -566 from A
-    rail car-left x -850 y 700 wall left from A
-      brackets 0 1000 2500 3200 4800
-    """
-  report = """
-    Rail car-left at x -850.0, y 700.0, fixed to the left wall (plumb line A)
-      Height  Reach  Notes
-         0.0  162.0  measured at landing G
-      1000.0  163.2  estimated between landings G and mid
-      2500.0  165.0  measured at landing mid
-      3200.0  170.0  measured at landing 1
-      4800.0  168.0  estimated between landings 1 and 2
-
-    Walls with no readings, and so no check for clashes: right, front, back.
-    Brackets with a reach: 5 of 5. Brackets to measure: 0. Rails that clash: 0.
-    """
-  expect_report(with_limits(sheet), 0, report)
-}
-
-test "a difference at the shift limit is allowed, and other walls aren't compared" with scenarios {
-  sheet = """
-    positive x right
-    positive y back
-    plumb A x -450 y 0
-    plumb B x 450 y 0
-    landing G at 0
-      left -562 from A
-      left -1400 from B
-    landing mid at 1600
-      left -1451 from B
-      right +500 from B
-    landing 1 at 3200
-      left -570 from A
-      left -1550 from B
-    rail car-left x -850 y 700 wall left from A
-      brackets 800 2400
-    """
-  report = """
-    Rail car-left at x -850.0, y 700.0, fixed to the left wall (plumb line A)
-      Height  Reach  Notes
-       800.0  164.0  estimated between landings G and 1
-      2400.0  168.0  estimated between landings G and 1
-
-    Walls with no readings, and so no check for clashes: front, back.
-    Brackets with a reach: 2 of 2. Brackets to measure: 0. Rails that clash: 0.
-    """
-  expect_report(with_limits(sheet), 0, report)
-}
-
-test "a difference that's over the limit by under a tenth is rounded up" with scenarios {
-  sheet = """
-    positive x left
-    positive y front
-    plumb A x 0 y 0
-    plumb B x 300 y -200
-    landing G at 0
-      back -1000 from A
-    landing mid at 1000
-      back -815.7 from B
-    landing 1 at 3000
-      back -1002 from A
-    rail weight x 0 y -880 wall back from A
-      brackets 0 2000
-    """
-  report = """
-    Rail weight at x 0.0, y -880.0, fixed to the back wall (plumb line A)
-      Height    Reach  Notes
-         0.0    120.0  measured at landing G
-      2000.0  MEASURE  take a reading here: landing mid (plumb line B) is 15.1 off the estimate, which is over 15.0
-
-    Walls with no readings, and so no check for clashes: left, right, front.
-    Brackets with a reach: 1 of 2. Brackets to measure: 1. Rails that clash: 0.
-    """
-  expect_report(with_limits(sheet), 1, report)
-}
-
-test "of equal differences, the note names the lowest, and then the first plumb line"
-    with scenarios {
-  sheet = """
-    positive x right
-    positive y back
-    plumb A x -450 y 0
-    plumb C x 0 y 0
-    plumb B x 450 y 0
-    landing G at 0
-      left -560 from A
-    landing p at 1000
-      left -1440 from B
-    landing r at 2500
-      left -970 from C
-    landing q at 2000
-      left -1420 from B
-      left -1050 from C
-    landing 1 at 3200
-      left -560 from A
-    rail car-left x -850 y 700 wall left from A
-      brackets 1000
-    """
-  report = """
-    Rail car-left at x -850.0, y 700.0, fixed to the left wall (plumb line A)
-      Height    Reach  Notes
-      1000.0  MEASURE  take a reading here: landing q (plumb line C) is 40.0 off the estimate, which is over 15.0
-
-    Walls with no readings, and so no check for clashes: right, front, back.
-    Brackets with a reach: 0 of 1. Brackets to measure: 1. Rails that clash: 0.
-    """
-  expect_report(with_limits(sheet), 1, report)
-}
-
-test "a contradiction adds to a clash, and leaves another request as it is" with scenarios {
-  sheet = """
-    positive x right
-    positive y back
-    plumb A x -450 y 0
-    plumb B x 450 y 0
-    landing G at 0
-      left -562 from A
-    landing mid at 2500
-      left -1290 from B
-    landing 1 at 3200
-      left -570 from A
-    landing high at 5000
-      left -1400 from B
-    landing 2 at 8000
-      left -566 from A
-    rail car-left x -850 y 700 wall left from A
-      brackets 1000 2500 5000
-    """
-  report = """
-    Rail car-left at x -850.0, y 700.0, fixed to the left wall (plumb line A)
-      Height    Reach  Notes
-      1000.0  MEASURE  take a reading here: landing mid (plumb line B) is 178.3 off the estimate, which is over 15.0
-      2500.0    CLASH  10.0 inside the left wall (plumb line B), measured at landing mid; take a reading here: landing mid (plumb line B) is 178.3 off the estimate, which is over 15.0
-      5000.0  MEASURE  take a reading here: spacing 4800.0 is over 4000.0 between landings 1 and 2
-      CLASH: the rail is 10.0 inside the left wall (plumb line B), measured at landing mid
-
-    Walls with no readings, and so no check for clashes: right, front, back.
-    Brackets with a reach: 0 of 3. Brackets to measure: 3. Rails that clash: 1.
-    """
-  expect_report(with_limits(sheet), 1, report)
-}
-
-test "a CLASH asks for a reading if its estimate is contradicted" with scenarios {
-  sheet = """
-    positive x right
-    positive y back
-    plumb A x 0 y 0
-    plumb B x 100 y 0
-    type S from 40 to 110
-    landing G at 0
-      left -1000 from A
-      right 1000 from A
-    landing mid at 1500
-      left -1200 from B
-    landing 1 at 3000
-      left -1000 from A
-    rail car x -1010 y 0 wall left from A
-      brackets 0 1500
-    """
-  report = """
-    Rail car at x -1010.0, y 0.0, fixed to the left wall (plumb line A)
-      Height  Reach  Type  Notes
-         0.0  CLASH        10.0 inside the left wall (plumb line A), measured at landing G
-      1500.0  CLASH        10.0 inside the left wall (plumb line A), estimated between landings G and 1; take a reading here: landing mid (plumb line B) is 100.0 off the estimate, which is over 15.0
-      CLASH: the rail is 10.0 inside the left wall (plumb line A), measured at landing G
-      CLASH: the rail is 10.0 inside the left wall (plumb line A), measured at landing 1
-
-    Walls with no readings, and so no check for clashes: front, back.
-    Brackets with a reach: 0 of 2. Brackets to measure: 1. Rails that clash: 1.
-    To order: nothing. Brackets left out: 2.
-    Move all the rails toward the right by 50.0 to 120.0.
-    """
-  expect_report(with_limits(sheet), 1, report)
-}
-
-test "a CLASH with another wall asks for a reading of the bracket's own" with scenarios {
-  sheet = """
-    positive x left
-    positive y front
-    plumb A x 0 y 0
-    plumb B x -100 y 0
-    landing G at 0
-      left 1000 from A
-      back -1600 from A
-    landing low at 1500
-      left 1115 from B
-    landing 1 at 3000
-      left 1000 from A
-      back -1600 from A
-    landing high at 4500
-      left 1115.1 from B
-    landing 2 at 6000
-      left 1000 from A
-      back -1600 from A
-    rail car x 900 y -1605 wall left from A
-      brackets 1000 3000 4000 7000
-    rail weight x 900 y -300 wall left from A
-      brackets 1000 4000
-    """
-  report = """
-    Rail car at x 900.0, y -1605.0, fixed to the left wall (plumb line A)
-      Height    Reach  Notes
-      1000.0    CLASH  5.0 inside the back wall (plumb line A), estimated between landings G and 1
-      3000.0    CLASH  5.0 inside the back wall (plumb line A), measured at landing 1
-      4000.0    CLASH  5.0 inside the back wall (plumb line A), estimated between landings 1 and 2; take a reading here: landing high (plumb line B) is 15.1 off the estimate, which is over 15.0
-      7000.0  MEASURE  take a reading here: the highest reading is at 6000.0 (landing 2)
-      CLASH: the rail is 5.0 inside the back wall (plumb line A), measured at landing G
-      CLASH: the rail is 5.0 inside the back wall (plumb line A), measured at landing 1
-      CLASH: the rail is 5.0 inside the back wall (plumb line A), measured at landing 2
-
-    Rail weight at x 900.0, y -300.0, fixed to the left wall (plumb line A)
-      Height    Reach  Notes
-      1000.0    100.0  estimated between landings G and 1
-      4000.0  MEASURE  take a reading here: landing high (plumb line B) is 15.1 off the estimate, which is over 15.0
-
-    Walls with no readings, and so no check for clashes: right, front.
-    Brackets with a reach: 1 of 6. Brackets to measure: 3. Rails that clash: 1.
-    """
-  expect_report(with_limits(sheet), 1, report)
-}
-
-test "a CLASH asks for no reading if only the wall that it's inside is contradicted"
-    with scenarios {
-  sheet = """
-    positive x right
-    positive y back
-    plumb A x 0 y 0
-    plumb B x 100 y 0
-    type S from 40 to 110
-    landing G at 0
-      left -1000 from A
-      back 1600 from A
-    landing mid at 1500
-      back 1700 from B
-    landing 1 at 3000
-      left -1000 from A
-      back 1600 from A
-    rail car x -940 y 1605 wall left from A
-      brackets 1000
-    """
-  report = """
-    Rail car at x -940.0, y 1605.0, fixed to the left wall (plumb line A)
-      Height  Reach  Type  Notes
-      1000.0  CLASH        5.0 inside the back wall (plumb line A), estimated between landings G and 1
-      CLASH: the rail is 5.0 inside the back wall (plumb line A), measured at landing G
-      CLASH: the rail is 5.0 inside the back wall (plumb line A), measured at landing 1
-
-    Walls with no readings, and so no check for clashes: right, front.
-    Brackets with a reach: 0 of 1. Brackets to measure: 0. Rails that clash: 1.
-    To order: nothing. Brackets left out: 1.
-    Move all the rails toward the front by 5.0 or more.
-    """
-  expect_report(with_limits(sheet), 1, report)
 }
 
 test "an undeclared type, or one whose ends are swapped, is refused at its line" with scenarios {
@@ -428,7 +56,6 @@ test "an undeclared type, or one whose ends are swapped, is refused at its line"
 }
 
 test "a bracket that none of its rail's types covers fails the run" with scenarios {
-  (readings, _) = sample_bytes.cut_bytes("rail ")
   (allowed, row, exit_code) =
     each(("", "162.0  M  ", u8(0)), ("use S M", "162.0  M  ", 0), ("use S", "162.0  NO FIT", 1))
   rail = """
@@ -439,7 +66,7 @@ test "a bracket that none of its rail's types covers fails the run" with scenari
       {allowed}
     """
   with_tool(() => {
-    result = run_command("-", input: readings.utf8_lossy() + rail)
+    result = run_command("-", input: sample_without_rails() + rail)
     expect result.exit_code == exit_code and result.stdout.contains(row)
   })
 }
@@ -1065,7 +692,7 @@ test "whichever word has invisible characters, the refusal spells them out where
 
 test "a report and a file's name keep their invisible characters" with scenarios {
   name = "car{invisible_run()}left"
-  stdout = report_bytes.utf8_lossy().replace("car-left", name)
+  stdout = sample_report().replace("car-left", name)
   with_tool(() => {
     expect run_command("-", input: sample().replace("car-left", name))
       == CommandResult { exit_code: 1, stdout }

@@ -1,12 +1,14 @@
 // What the tests in this folder share: some sheets, and how to run the whole command on one.
 import server/scenarios { CommandResult, run_command }
-import ../main { with_tool }
+import ../main { sample, with_tool }
 
 // These are the sample's limits, and those of every sheet that's written out in this folder.
 pub const limits = "limit spacing 4000\nlimit shift 15"
 
 const heading =
   "Lengths are in mm. Limits for an estimate: landing spacing 4000.0, wall shift 15.0."
+
+pub fn sample_without_rails() -> Text { sample().cut_text("rail ").0 }
 
 // The limits become the sheet's first two lines.
 pub fn with_limits(sheet: Str) -> Text { "{limits}\n{sheet}\n" }
