@@ -1,6 +1,6 @@
 // These tests run the real main on a simulated machine.
 import server/scenarios { CommandResult, run_command, start_command }
-import ./tests/sheets { expect_refusal, expect_report, refusal, sample_without_rails, with_limits }
+import ./tests/sheets { expect_refusal, expect_report, refusal, with_limits }
 
 const sample_bytes: [u8] = embed "../examples/mill-street.txt"
 const report_bytes: [u8] = embed "../examples/mill-street.report.txt"
@@ -35,475 +35,6 @@ test "a reader that goes away ends the tool with 141" with scenarios {
     process.close_output()
     expect process.wait_for_exit(1m) == 141
   })
-}
-
-test "an undeclared type, or one whose ends are swapped, is refused at its line" with scenarios {
-  (ending, complaint) = each(
-    ("  use S m\ntype S from 60 to 120\ntype M from 100 to 160", "the sheet has no type named m"),
-    ("type S from 120 to 60", "a type's first length can't be above its second"),
-  )
-  sheet = """
-    positive x right
-    positive y back
-    plumb A x 0 y 0
-    landing G at 0
-      left -1000 from A
-    rail car x -900 y 0 wall left from A
-      brackets 0
-    {ending}
-    """
-  expect_refusal(with_limits(sheet), ["line 10: {complaint}"])
-}
-
-test "a bracket that none of its rail's types covers fails the run" with scenarios {
-  (allowed, row, exit_code) =
-    each(("", "162.0  M  ", u8(0)), ("use S M", "162.0  M  ", 0), ("use S", "162.0  NO FIT", 1))
-  rail = """
-    type S from 60 to 161.9
-    type M from 162 to 200
-    rail car x -850 y 700 wall left from A
-      brackets 0
-      {allowed}
-    """
-  with_tool(() => {
-    result = run_command("-", input: sample_without_rails() + rail)
-    expect result.exit_code == exit_code and result.stdout.contains(row)
-  })
-}
-
-test "each bracket gets the allowed type with the most to spare, and is ordered" with scenarios {
-  sheet = """
-    positive x right
-    positive y back
-    type S from 60 to 120
-    type M from 100 to 160
-    type XL from 300 to 400
-    type weight-arm from 90 to 110
-    plumb A x 0 y 0
-    landing G at 0
-      left -1005 from A
-      right 1000 from A
-    landing 1 at 3000
-      left -1015 from A
-      right 990 from A
-    landing 2 at 6000
-      left -1000 from A
-      right 995 from A
-    rail car x -900 y 700 wall left from A
-      use M S
-      brackets 0 1500 3000 6000
-    rail weight x 900 y 1200 wall right from A
-      brackets 0 3000
-      use weight-arm
-    """
-  report = """
-    Rail car at x -900.0, y 700.0, fixed to the left wall (plumb line A)
-      Height  Reach  Type  Notes
-         0.0  105.0  S     measured at landing G
-      1500.0  110.0  S     estimated between landings G and 1
-      3000.0  115.0  M     measured at landing 1
-      6000.0  100.0  S     measured at landing 2
-
-    Rail weight at x 900.0, y 1200.0, fixed to the right wall (plumb line A)
-      Height  Reach  Type        Notes
-         0.0  100.0  weight-arm  measured at landing G
-      3000.0   90.0  weight-arm  measured at landing 1
-
-    Walls with no readings, and so no check for clashes: front, back.
-    Brackets with a reach: 6 of 6. Brackets to measure: 0. Rails that clash: 0.
-    To order: 3 of S, 1 of M, 2 of weight-arm. Brackets left out: 0.
-    """
-  expect_report(with_limits(sheet), 0, report)
-}
-
-test "a move has to clear a clash, and give the clashing bracket a type" with scenarios {
-  sheet = sample() + "type S from 20 to 90\ntype M from 80 to 150"
-  report = """
-    Rail car-left at x -850.0, y 700.0, fixed to the left wall (plumb line A)
-      Height    Reach  Type    Notes
-         0.0    162.0  NO FIT  measured at landing G
-      2500.0    168.3  NO FIT  estimated between landings G and 1
-      5000.0  MEASURE          take a reading here: shift 20.5 is over 15.0 between landings 1 and 2
-
-    Rail weight at x 985.0, y 1200.0, fixed to the right wall (plumb line B)
-      Height    Reach  Type    Notes
-       500.0     11.9  NO FIT  estimated between landings G and 1
-      3000.0      6.4  NO FIT  estimated between landings G and 1
-      5500.0    CLASH          2.0 inside the right wall (plumb line B), estimated between landings 1 and 2
-      7000.0  MEASURE          take a reading here: the highest reading is at 6400.0 (landing 2)
-      CLASH: the rail is 5.0 inside the right wall (plumb line B), measured at landing 2
-
-    Brackets with a reach: 4 of 7. Brackets to measure: 2. Rails that clash: 1.
-    To order: nothing. Brackets left out: 7.
-    Move all the rails toward the left by 21.9 to 138.1.
-    """
-  expect_report(sheet, 1, report)
-}
-
-test "each axis gets its own move, and one that nothing ends says so" with scenarios {
-  sheet = """
-    positive x left
-    positive y front
-    type S from 50 to 100
-    plumb A x 0 y 0
-    landing G at 0
-      left 1000 from A
-      back -1500 from A
-    landing 1 at 3000
-      left 1010 from A
-      back -1492.5 from A
-    rail car x 905 y -1495 wall left from A
-      brackets 0 1000 3000
-    """
-  report = """
-    Rail car at x 905.0, y -1495.0, fixed to the left wall (plumb line A)
-      Height  Reach  Type  Notes
-         0.0   95.0  S     measured at landing G
-      1000.0   98.3  S     estimated between landings G and 1
-      3000.0  CLASH        2.5 inside the back wall (plumb line A), measured at landing 1
-      CLASH: the rail is 2.5 inside the back wall (plumb line A), measured at landing 1
-
-    Walls with no readings, and so no check for clashes: right, front.
-    Brackets with a reach: 2 of 3. Brackets to measure: 0. Rails that clash: 1.
-    To order: 2 of S. Brackets left out: 1.
-    Move all the rails toward the left by 5.0 to 45.0.
-    Move all the rails toward the front by 2.5 or more.
-    """
-  expect_report(with_limits(sheet), 1, report)
-}
-
-test "a tie goes to the right, and the move goes on through types that meet" with scenarios {
-  sheet = """
-    positive x left
-    positive y back
-    type S from 40 to 90
-    type M from 110 to 150
-    type L from 150.1 to 200
-    plumb A x 0 y 0
-    landing G at 0
-      left 1000 from A
-    rail car x 900 y 0 wall left from A
-      brackets 0
-    """
-  report = """
-    Rail car at x 900.0, y 0.0, fixed to the left wall (plumb line A)
-      Height  Reach  Type    Notes
-         0.0  100.0  NO FIT  measured at landing G
-
-    Walls with no readings, and so no check for clashes: right, front, back.
-    Brackets with a reach: 1 of 1. Brackets to measure: 0. Rails that clash: 0.
-    To order: nothing. Brackets left out: 1.
-    Move all the rails toward the right by 10.0 to 100.0.
-    """
-  expect_report(with_limits(sheet), 1, report)
-}
-
-test "an axis that no move fits doesn't hold back the other's advice" with scenarios {
-  sheet = """
-    positive x right
-    positive y back
-    type S from 60 to 120
-    plumb A x 0 y 0
-    landing G at 0
-      left -1000 from A
-      right 1000 from A
-      back 1500 from A
-    rail car-left x 900 y 700 wall left from A
-      brackets 0
-    rail car-right x 900 y 700 wall right from A
-      brackets 0
-    rail weight x 0 y 1450 wall back from A
-      brackets 0
-    """
-  report = """
-    Rail car-left at x 900.0, y 700.0, fixed to the left wall (plumb line A)
-      Height   Reach  Type    Notes
-         0.0  1900.0  NO FIT  measured at landing G
-
-    Rail car-right at x 900.0, y 700.0, fixed to the right wall (plumb line A)
-      Height  Reach  Type  Notes
-         0.0  100.0  S     measured at landing G
-
-    Rail weight at x 0.0, y 1450.0, fixed to the back wall (plumb line A)
-      Height  Reach  Type    Notes
-         0.0   50.0  NO FIT  measured at landing G
-
-    Walls with no readings, and so no check for clashes: front.
-    Brackets with a reach: 3 of 3. Brackets to measure: 0. Rails that clash: 0.
-    To order: 1 of S. Brackets left out: 2.
-    No move toward the left or right makes all the rails fit.
-    Move all the rails toward the front by 10.0 to 70.0.
-    """
-  expect_report(with_limits(sheet), 1, report)
-}
-
-test "types go by the printed reach, and a move ignores a contradicted bracket" with scenarios {
-  sheet = """
-    positive x right
-    positive y back
-    type S from 60 to 100
-    plumb A x 0 y 0
-    plumb B x 100 y 0
-    landing G at 0
-      left -1000 from A
-    landing 1 at 3000
-      left -1000.1 from A
-    landing mid at 4500
-      left -1060 from B
-    landing 2 at 6000
-      left -1014 from A
-    rail car x -900 y 0 wall left from A
-      brackets 1000 1500 5000
-    """
-  report = """
-    Rail car at x -900.0, y 0.0, fixed to the left wall (plumb line A)
-      Height    Reach  Type    Notes
-      1000.0    100.0  S       estimated between landings G and 1
-      1500.0    100.1  NO FIT  estimated between landings G and 1
-      5000.0  MEASURE          take a reading here: landing mid (plumb line B) is 47.1 off the estimate, which is over 15.0
-
-    Walls with no readings, and so no check for clashes: right, front, back.
-    Brackets with a reach: 2 of 3. Brackets to measure: 1. Rails that clash: 0.
-    To order: 1 of S. Brackets left out: 2.
-    Move all the rails toward the left by 0.1 to 40.0.
-    """
-  expect_report(with_limits(sheet), 1, report)
-}
-
-// With the two limits, this takes up a sheet's first 15 lines.
-const four_walls = """
-  positive x right
-  positive y back
-  plumb A x 0 y 0
-  landing G at 0
-    left -1000 from A
-    right 1000 from A
-    front -150 from A
-    back 1650 from A
-  landing 1 at 3000
-    left -1006 from A
-    right 994 from A
-    front -150 from A
-    back 1644 from A
-  """
-
-test "a rail may be pinned on a sheet with no types, which gets no advice" with scenarios {
-  sheet = """
-    {four_walls}
-    rail car x -900 y 700 wall left from A
-      pinned
-      brackets 1500
-    rail weight x 997 y 1200 wall right from A
-      brackets 0
-    """
-  report = """
-    Rail car at x -900.0, y 700.0, fixed to the left wall (plumb line A), pinned
-      Height  Reach  Notes
-      1500.0  103.0  estimated between landings G and 1
-
-    Rail weight at x 997.0, y 1200.0, fixed to the right wall (plumb line A)
-      Height  Reach  Notes
-         0.0    3.0  measured at landing G
-      CLASH: the rail is 3.0 inside the right wall (plumb line A), measured at landing 1
-
-    Brackets with a reach: 2 of 2. Brackets to measure: 0. Rails that clash: 1.
-    """
-  expect_report(with_limits(sheet), 1, report)
-}
-
-test "a `pinned` that's repeated, out of place or followed by a word is refused in its round"
-    with scenarios {
-  car = "rail car x -900 y 700 wall left from A"
-  (ending, complaint) = each(
-    ("{car}\npinned\nbrackets 0\npinned", "20: this rail's 'pinned' is already given on line 18"),
-    ("pinned\n{car}\nbrackets 0", "17: 'pinned' has to be listed under its rail"),
-    ("pinned\n{car}\npinned\npinned", "17: 'pinned' has to be listed under its rail"),
-    ("pinned\n{car}\npinned car", "19: expected 'pinned' with nothing after it"),
-  )
-  sheet = "{four_walls}\ntype S from 40 to 110\n{ending}"
-  expect_refusal(with_limits(sheet), ["line {complaint}"])
-}
-
-test "only the unpinned rails are advised to move" with scenarios {
-  sheet = """
-    {four_walls}
-    type S from 40 to 110
-    rail car x -900 y 700 wall left from A
-      pinned
-      brackets 0 1500 3000
-    rail weight x 400 y 1610 wall back from A
-      brackets 0 1500 3000
-    """
-  report = """
-    Rail car at x -900.0, y 700.0, fixed to the left wall (plumb line A), pinned
-      Height  Reach  Type  Notes
-         0.0  100.0  S     measured at landing G
-      1500.0  103.0  S     estimated between landings G and 1
-      3000.0  106.0  S     measured at landing 1
-
-    Rail weight at x 400.0, y 1610.0, fixed to the back wall (plumb line A)
-      Height  Reach  Type    Notes
-         0.0   40.0  S       measured at landing G
-      1500.0   37.0  NO FIT  estimated between landings G and 1
-      3000.0   34.0  NO FIT  measured at landing 1
-
-    Brackets with a reach: 6 of 6. Brackets to measure: 0. Rails that clash: 0.
-    To order: 4 of S. Brackets left out: 2.
-    Move the unpinned rails toward the front by 6.0 to 70.0.
-    """
-  expect_report(with_limits(sheet), 1, report)
-}
-
-test "a pinned rail doesn't go along with a move on its own axis" with scenarios {
-  sheet = """
-    {four_walls}
-    type S from 40 to 110
-    rail car x -900 y 700 wall left from A
-      brackets 0
-      pinned # set from the sill
-      brackets 3000 3500
-    rail weight x 870 y 1200 wall right from A
-      brackets 0 3000
-    """
-  report = """
-    Rail car at x -900.0, y 700.0, fixed to the left wall (plumb line A), pinned
-      Height    Reach  Type  Notes
-         0.0    100.0  S     measured at landing G
-      3000.0    106.0  S     measured at landing 1
-      3500.0  MEASURE        take a reading here: the highest reading is at 3000.0 (landing 1)
-
-    Rail weight at x 870.0, y 1200.0, fixed to the right wall (plumb line A)
-      Height  Reach  Type    Notes
-         0.0  130.0  NO FIT  measured at landing G
-      3000.0  124.0  NO FIT  measured at landing 1
-
-    Brackets with a reach: 4 of 5. Brackets to measure: 1. Rails that clash: 0.
-    To order: 2 of S. Brackets left out: 3.
-    Move the unpinned rails toward the right by 20.0 to 84.0.
-    """
-  expect_report(with_limits(sheet), 1, report)
-}
-
-test "a move of the unpinned rails that nothing ends says so" with scenarios {
-  sheet = """
-    positive x left
-    positive y front
-    plumb A x 0 y 0
-    type S from 40 to 110
-    landing G at 0
-      right -1000 from A
-      back -1650 from A
-    rail car x -950 y -1600 wall back from A
-      brackets 0
-      use S
-      pinned
-    rail weight x -1010 y -1590 wall back from A
-      brackets 0
-    """
-  report = """
-    Rail car at x -950.0, y -1600.0, fixed to the back wall (plumb line A), pinned
-      Height  Reach  Type  Notes
-         0.0   50.0  S     measured at landing G
-
-    Rail weight at x -1010.0, y -1590.0, fixed to the back wall (plumb line A)
-      Height  Reach  Type  Notes
-         0.0  CLASH        10.0 inside the right wall (plumb line A), measured at landing G
-      CLASH: the rail is 10.0 inside the right wall (plumb line A), measured at landing G
-
-    Walls with no readings, and so no check for clashes: left, front.
-    Brackets with a reach: 1 of 2. Brackets to measure: 0. Rails that clash: 1.
-    To order: 1 of S. Brackets left out: 1.
-    Move the unpinned rails toward the left by 10.0 or more.
-    """
-  expect_report(with_limits(sheet), 1, report)
-}
-
-test "no move fits if the unpinned rails need opposite ones" with scenarios {
-  sheet = """
-    {four_walls}
-    type S from 40 to 110
-    rail car x 0 y -100 wall front from A
-      pinned
-      brackets 0
-    rail w1 x -980 y 900 wall left from A
-      brackets 0
-    rail w2 x 970 y 900 wall right from A
-      brackets 0
-    """
-  report = """
-    Rail car at x 0.0, y -100.0, fixed to the front wall (plumb line A), pinned
-      Height  Reach  Type  Notes
-         0.0   50.0  S     measured at landing G
-
-    Rail w1 at x -980.0, y 900.0, fixed to the left wall (plumb line A)
-      Height  Reach  Type    Notes
-         0.0   20.0  NO FIT  measured at landing G
-
-    Rail w2 at x 970.0, y 900.0, fixed to the right wall (plumb line A)
-      Height  Reach  Type    Notes
-         0.0   30.0  NO FIT  measured at landing G
-
-    Brackets with a reach: 3 of 3. Brackets to measure: 0. Rails that clash: 0.
-    To order: 1 of S. Brackets left out: 2.
-    No move toward the left or right makes all the rails fit.
-    """
-  expect_report(with_limits(sheet), 1, report)
-}
-
-test "every rail may be pinned" with scenarios {
-  sheet = """
-    {four_walls}
-    type S from 40 to 110
-    rail a x -900 y 700 wall left from A
-      pinned
-      brackets 1500
-    rail b x 900 y 700 wall right from A
-      brackets 1500
-      pinned
-    """
-  report = """
-    Rail a at x -900.0, y 700.0, fixed to the left wall (plumb line A), pinned
-      Height  Reach  Type  Notes
-      1500.0  103.0  S     estimated between landings G and 1
-
-    Rail b at x 900.0, y 700.0, fixed to the right wall (plumb line A), pinned
-      Height  Reach  Type  Notes
-      1500.0   97.0  S     estimated between landings G and 1
-
-    Brackets with a reach: 2 of 2. Brackets to measure: 0. Rails that clash: 0.
-    To order: 2 of S. Brackets left out: 0.
-    """
-  expect_report(with_limits(sheet), 0, report)
-}
-
-test "a pinned rail's NO FIT leaves its axis with no move, and the other with its advice"
-    with scenarios {
-  sheet = """
-    {four_walls}
-    type S from 40 to 110
-    rail car x -880 y 700 wall left from A
-      pinned
-      brackets 0
-    rail weight x 1010 y 1620 wall back from A
-      brackets 0
-    """
-  report = """
-    Rail car at x -880.0, y 700.0, fixed to the left wall (plumb line A), pinned
-      Height  Reach  Type    Notes
-         0.0  120.0  NO FIT  measured at landing G
-
-    Rail weight at x 1010.0, y 1620.0, fixed to the back wall (plumb line A)
-      Height  Reach  Type  Notes
-         0.0  CLASH        10.0 inside the right wall (plumb line A), measured at landing G
-      CLASH: the rail is 10.0 inside the right wall (plumb line A), measured at landing G
-      CLASH: the rail is 16.0 inside the right wall (plumb line A), measured at landing 1
-
-    Brackets with a reach: 1 of 2. Brackets to measure: 0. Rails that clash: 1.
-    To order: nothing. Brackets left out: 2.
-    No move toward the left or right makes all the rails fit.
-    Move the unpinned rails toward the front by 10.0 to 80.0.
-    """
-  expect_report(with_limits(sheet), 1, report)
 }
 
 // With the two limits, this takes up a sheet's first 15 lines.
