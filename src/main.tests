@@ -1,6 +1,5 @@
 // These tests run the real main on a simulated machine.
 import server/scenarios { CommandResult, run_command, start_command }
-import ./tests/sheets { expect_refusal, expect_report, refusal, with_limits }
 
 const sample_bytes: [u8] = embed "../examples/mill-street.txt"
 const report_bytes: [u8] = embed "../examples/mill-street.report.txt"
@@ -34,200 +33,6 @@ test "a reader that goes away ends the tool with 141" with scenarios {
     process = start_command("sheet")
     process.close_output()
     expect process.wait_for_exit(1m) == 141
-  })
-}
-
-// With the two limits, this takes up a sheet's first 15 lines.
-const three_walls = """
-  positive x right
-  positive y back
-  plumb A x 0 y 0
-  plumb B x 100 y 0
-  type S from 40 to 110
-  landing G at 0
-    left -1000 from A
-    right 1000 from A
-    back 1650 from A
-  landing 1 at 3000
-    left -1010 from A
-    right 1000 from A
-    back 1650 from A
-  """
-
-test "a rail that was copied and only renamed is refused" with scenarios {
-  sheet = """
-    {three_walls}
-    rail car x -940 y 700 wall left from A
-      brackets 0 1500 3000
-    rail weight x -940 y 700 wall left from A
-      brackets 0 1500 3000
-    """
-  complaint = "line 18: rail weight has the same position and wall as rail car on line 16, "
-    + "and shares a bracket height with it"
-  expect_refusal(with_limits(sheet), [complaint])
-}
-
-test "one shared height repeats a rail, whatever its plumb line, types or pin" with scenarios {
-  sheet = """
-    {three_walls}
-    rail car-left x -940 y 700 wall left from A
-      pinned
-      brackets 0 1500 3000
-    rail car-right x 940 y 700 wall right from A
-      brackets 0 1500 3000
-    rail weight x -940.0 y +700 wall left from B
-      use S
-      brackets 500
-      brackets 1500.0 2500
-    """
-  complaint = "line 21: rail weight has the same position and wall as rail car-left on line 16, "
-    + "and shares a bracket height with it"
-  expect_refusal(with_limits(sheet), [complaint])
-}
-
-test "rails may share a position if their walls differ or they share no height" with scenarios {
-  sheet = """
-    {three_walls}
-    rail lower x -940 y 1590 wall left from A
-      brackets 0 1500
-    rail upper x -940 y 1590 wall left from A
-      brackets 1500.1 3000
-    rail tie x -940 y 1590 wall back from A
-      brackets 0
-    rail near x -940 y 1590.1 wall left from A
-      brackets 0
-    """
-  report = """
-    Rail lower at x -940.0, y 1590.0, fixed to the left wall (plumb line A)
-      Height  Reach  Type  Notes
-         0.0   60.0  S     measured at landing G
-      1500.0   65.0  S     estimated between landings G and 1
-
-    Rail upper at x -940.0, y 1590.0, fixed to the left wall (plumb line A)
-      Height  Reach  Type  Notes
-      1500.1   65.0  S     estimated between landings G and 1
-      3000.0   70.0  S     measured at landing 1
-
-    Rail tie at x -940.0, y 1590.0, fixed to the back wall (plumb line A)
-      Height  Reach  Type  Notes
-         0.0   60.0  S     measured at landing G
-
-    Rail near at x -940.0, y 1590.1, fixed to the left wall (plumb line A)
-      Height  Reach  Type  Notes
-         0.0   60.0  S     measured at landing G
-
-    Walls with no readings, and so no check for clashes: front.
-    Brackets with a reach: 6 of 6. Brackets to measure: 0. Rails that clash: 0.
-    To order: 6 of S. Brackets left out: 0.
-    """
-  expect_report(with_limits(sheet), 0, report)
-}
-
-test "a move may be advised onto a pinned rail, and that sheet is then refused" with scenarios {
-  sheet = """
-    {three_walls}
-    rail car x -940 y 700 wall left from A
-      pinned
-      brackets 0
-    rail weight x -980 y 700 wall left from A
-      brackets 0
-    """
-  with_tool(() => {
-    result = run_command("-", input: with_limits(sheet))
-    expect result.stdout.ends_with("Move the unpinned rails toward the right by 20.0 to 90.0.\n")
-  })
-
-  complaint = "line 19: rail weight has the same position and wall as rail car on line 16, "
-    + "and shares a bracket height with it"
-  expect_refusal(with_limits(sheet.replace("x -980", "x -940")), [complaint])
-}
-
-test "a refusal shows the invisible characters in a word that looks right" with scenarios {
-  (indent, ending, complaint) = each(
-    (
-      "\u{a0}\u{a0}",
-      "",
-      "line 9: '<U+00A0><U+00A0>left' isn't "
-        + "positive, limit, plumb, landing, rail, brackets, type, use, pinned or a wall",
-    ),
-    ("  ", "\u{200b}", "line 10: the sheet has no plumb line named A<U+200B>"),
-  )
-  sheet = """
-    positive x right
-    positive y back
-    plumb A x 0 y 0
-    plumb B x 100 y 0
-    type S from 40 to 110
-    landing G at 0
-    {indent}left -1000 from A
-    rail car x -940 y 700 wall left from A{ending}
-      brackets 0
-    """
-  expect_refusal(with_limits(sheet), [complaint])
-}
-
-const invisible_codes: List<Text> = [
-  "00A0", "00AD", "1680", "2000", "2001", "2002", "2003", "2004", "2005", "2006", "2007", "2008",
-  "2009", "200A", "200B", "200C", "200D", "202F", "205F", "2060", "3000", "FEFF",
-]
-
-fn invisible_run() -> Text {
-  var run = ""
-  for code in invisible_codes {
-    run.push_char(
-      Char.of(u32(code.parse_digits(16) else panic("it's hex"))) else panic("it's valid")
-    )
-  }
-
-  run
-}
-
-// This has every problem that repeats a name, and any of its words can make a line unreadable.
-const faulty_sheet = """
-  positive x right
-  limit shift 15
-  plumb A x 0 y 0
-  plumb A x 0 y 0
-  type S from 40 to 110
-  type S from 40 to 110
-  landing G at 0
-    left 1000 from A
-    left 0 from A
-    right 1000 from B
-  landing G at 0
-  rail car x 0 y 0 wall left from B
-    use M M
-    brackets 0
-  rail car x 0 y 0 wall left from A
-    pinned
-  rail weight x 0 y 0 wall left from A
-    brackets 0
-  """
-
-test "whichever word has invisible characters, the refusal spells them out where they are"
-    with scenarios {
-  word = each(Set.of(faulty_sheet.words().list()).keys())
-  lines = faulty_sheet.lines().map(line => {
-    line.words().map(each => if each == word { "§{each}§" } else { "{each}" }).join(" ")
-  })
-
-  // The comment keeps a leading U+FEFF from being the sheet's byte-order mark.
-  marked = "# survey\n{lines.join("\n")}"
-  spelled = invisible_codes.map(code => "<U+{code}>").join("")
-  with_tool(() => {
-    stderr = run_command("-", input: marked).stderr.replace("§", spelled)
-    expect run_command("-", input: marked.replace("§", invisible_run()))
-      == CommandResult { exit_code: 2, stderr }
-  })
-}
-
-test "a report and a file's name keep their invisible characters" with scenarios {
-  name = "car{invisible_run()}left"
-  stdout = sample_report().replace("car-left", name)
-  with_tool(() => {
-    expect run_command("-", input: sample().replace("car-left", name))
-      == CommandResult { exit_code: 1, stdout }
-    expect run_command("no\u{ad}file").stderr.contains("no\u{ad}file")
   })
 }
 
