@@ -1,5 +1,6 @@
 // Estimates that another plumb line's readings contradict.
 import server/scenarios
+import ./model { Rail }
 import ./sheets { expect_report, with_limits }
 
 test "a reading from another plumb line holds back the estimate that it contradicts"

@@ -1,5 +1,6 @@
 // Pinned rails, and the advice to move the others.
 import server/scenarios
+import ./model { Rail }
 import ./sheets { expect_refusal, expect_report, with_limits }
 
 // With the two limits, this takes up a sheet's first 15 lines.

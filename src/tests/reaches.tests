@@ -1,6 +1,7 @@
 // Reaches, requests for a reading and clashes, with the summary and the exit code.
 import server/scenarios { run_command }
 import ../main { sample, with_tool }
+import ./generators { mended }
 import ./sheets { sample_without_rails }
 
 test "the sample succeeds once it has more readings and the clash is mended" with scenarios {

@@ -1,6 +1,7 @@
 // Rails that have a bracket where an earlier rail has one.
 import server/scenarios { run_command }
 import ../main { with_tool }
+import ./model { Rail }
 import ./sheets { expect_refusal, expect_report, with_limits }
 
 // With the two limits, this takes up a sheet's first 15 lines.

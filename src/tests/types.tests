@@ -1,6 +1,7 @@
 // Types of bracket, the order, and the advice to move all the rails.
 import server/scenarios { run_command }
 import ../main { sample, with_tool }
+import ./model { Rail }
 import ./sheets { expect_refusal, expect_report, sample_without_rails, with_limits }
 
 test "an undeclared type, or one whose ends are swapped, is refused at its line" with scenarios {
