@@ -1,6 +1,9 @@
 // Estimates that another plumb line's readings contradict.
-import server/scenarios
-import ./model { Rail }
+import server/scenarios { run_command }
+import ../main { with_tool }
+import ./generators { LonePlan, own_readings, with_readings }
+import ./model { Distance, Job, Level, LineNumber, Rail, Site, Spot, Taken }
+import ./model_runs { expect_as_modeled, sheet_of }
 import ./sheets { expect_report, with_limits }
 
 test "a reading from another plumb line holds back the estimate that it contradicts"
@@ -303,4 +306,51 @@ test "a CLASH asks for no reading if only the wall that it's inside is contradic
     Move all the rails toward the front by 5.0 or more.
     """
   expect_report(with_limits(sheet), 1, report)
+}
+
+// Few of a random site's readings fall within an estimate of the same wall, so here they all do.
+// The rail's own line reads that wall at both ends of the shaft, and perhaps once in between.
+data Crowded { lone: LonePlan, ends: [Distance; 2], others: [(Level, LineNumber, Distance); 8] }
+
+fn Crowded.site(self) -> Site {
+  rail = @lone.rail()
+  side = rail.side
+  own = own_readings(rail, [(0, @ends[0]), (12, @ends[1])] + @lone.own.first_items(1))
+  others = @others.map(((level, plumb, distance)) => Taken { level, side, plumb, distance })
+  readings = own + others.filter(each => each.plumb != rail.plumb)
+  with_readings(Site { ..@lone.rough, spacing: 12 }, readings)
+}
+
+test "estimates are compared with every other line's readings of their wall" (
+  crowded: Crowded,
+  is_clear: Bool,
+) with scenarios {
+  drawn = Rail { ..crowded.lone.rail(), levels: List.filled_by(13, i => i) }
+  inward = -6 * drawn.side.outward
+  rail = if is_clear { Rail { ..drawn, x: inward, y: inward } } else { drawn }
+  expect_as_modeled(Job { site: crowded.site(), rails: [rail] })
+}
+
+// The height and the reason of each reading that's asked for, all of which the summary has to
+// count.
+fn requests_for(site: Site, rail: Rail) -> List<Text> {
+  report = run_command("-", input: sheet_of(Job { site, rails: [rail] })).stdout
+  requests = report.lines().filter_map(row => {
+    reason = try row.cut_text("take a reading here: ").1
+    "{try row.words().first()}: {reason}"
+  })
+
+  expect report.contains("Brackets to measure: {requests.size}. ")
+  requests
+}
+
+test "a rail is asked for the same readings wherever it stands" (crowded: Crowded, spot: Spot)
+    with scenarios {
+  // The other walls get readings too, so that the rail may clash with any of them.
+  own_wall = crowded.site()
+  site = with_readings(own_wall, own_wall.readings + crowded.lone.rough.readings)
+  rail = crowded.lone.rail()
+  with_tool(() => {
+    expect requests_for(site, Rail { ..rail, x: spot.x, y: spot.y }) == requests_for(site, rail)
+  })
 }

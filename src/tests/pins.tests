@@ -1,7 +1,11 @@
 // Pinned rails, and the advice to move the others.
 import server/scenarios
-import ./model { Rail }
+import ../main { with_tool }
+import ./generators { JobPlan }
+import ./model { Job, Kind, Rail, rail_name }
+import ./model_runs { checked_run, expect_as_modeled }
 import ./sheets { expect_refusal, expect_report, with_limits }
+import ./types { expect_moves_to_mend }
 
 // With the two limits, this takes up a sheet's first 15 lines.
 const four_walls = """
@@ -237,4 +241,62 @@ test "a pinned rail's NO FIT leaves its axis with no move, and the other with it
     Move the unpinned rails toward the front by 10.0 to 80.0.
     """
   expect_report(with_limits(sheet), 1, report)
+}
+
+data PinnedPlan { plan: JobPlan, is_pinned: [Bool; 3], is_roomy: Bool }
+
+// Few rails fit where they're drawn. So if `is_roomy`, the pinned ones get a type for any reach.
+fn PinnedPlan.job(self) -> Job {
+  var job = @plan.job()
+  for index, edit rail in job.rails { rail.is_pinned = @is_pinned[index] }
+  if not @is_roomy { return job }
+
+  declared = List.filled_by(job.kinds.size, i => i)
+  for shortest in [0, 10, 20] { job.kinds.push(Kind { shortest, adjustment: 12 }) }
+  for edit rail in job.rails {
+    if rail.is_pinned {
+      rail.named_kinds = []
+    } else if rail.named_kinds.is_empty() {
+      rail.named_kinds = declared
+    }
+  }
+
+  job
+}
+
+test "the advice agrees with the model, whichever rails are pinned" (plan: PinnedPlan)
+    with scenarios {
+  expect_as_modeled(plan.job())
+}
+
+test "moving just the unpinned rails as advised leaves no clash and no NO FIT on any rail" (
+  plan: PinnedPlan,
+  picks: [u8; 2],
+) with scenarios {
+  expect_moves_to_mend(plan.job(), picks)
+}
+
+fn without_advice(report: Str) -> List<Str> {
+  report.lines().filter(line => not line.starts_with("Move ") and not line.starts_with("No move "))
+}
+
+test "pinning marks those rails' headings, and changes nothing else but the advice" (
+  plan: PinnedPlan,
+) with scenarios {
+  job = plan.job()
+  unpinned = Job { ..job, rails: job.rails.map(rail => Rail { ..rail, is_pinned: false }) }
+  var headings = List<Text>()
+  for index, rail in job.rails {
+    if rail.is_pinned { headings.push("Rail {rail_name(index)} at ") }
+  }
+
+  with_tool(() => {
+    (some(free), some(pinned)) = (checked_run(unpinned), checked_run(job)) else return
+    expected = without_advice(free.stdout).map(line => {
+      if headings.any(start => line.starts_with(start)) { "{line}, pinned" } else { "{line}" }
+    })
+
+    expect without_advice(pinned.stdout).join("\n") == expected.join("\n")
+    expect pinned.exit_code == free.exit_code and pinned.stderr == ""
+  })
 }

@@ -1,7 +1,9 @@
 // Rails that have a bracket where an earlier rail has one.
 import server/scenarios { run_command }
 import ../main { with_tool }
-import ./model { Rail }
+import ./generators { LonePlan }
+import ./model { Job, LineNumber, Rail, Side }
+import ./model_runs { expect_as_modeled }
 import ./sheets { expect_refusal, expect_report, with_limits }
 
 // With the two limits, this takes up a sheet's first 15 lines.
@@ -107,4 +109,23 @@ test "a move may be advised onto a pinned rail, and that sheet is then refused" 
   complaint = "line 19: rail weight has the same position and wall as rail car on line 16, "
     + "and shares a bracket height with it"
   expect_refusal(with_limits(sheet.replace("x -980", "x -940")), [complaint])
+}
+
+// Rails that are placed at random seldom meet, so these have only a few places and heights.
+type Step = Int where 0 <= it <= 1
+type LowLevel = Int where 0 <= it <= 3
+
+data Neighbor { x: Step, y: Step, is_on_left: Bool, plumb: LineNumber, levels: [LowLevel; 2] }
+
+test "just the rails that repeat an earlier one are refused, and each names the first" (
+  plan: LonePlan,
+  neighbors: [Neighbor; 6],
+) with scenarios {
+  rails = neighbors.map(each => {
+    side = if each.is_on_left { Side.left } else { Side.right }
+    levels = Set.of(each.levels).keys().map(level => Int(level))
+    Rail { x: each.x, y: each.y, side, plumb: each.plumb, levels }
+  })
+
+  expect_as_modeled(Job { ..plan.job(), rails })
 }

@@ -1,6 +1,9 @@
 // Wrong signs, and the other slips in writing out a survey.
 import server/scenarios { run_command }
 import ../main { sample, with_tool }
+import ./generators { LonePlan }
+import ./model { Job }
+import ./model_runs { sheet_of }
 import ./sheets { expect_refusal }
 
 const wrong_sign = "line 16: 570.0 puts the left wall on the wrong side of plumb line A: "
@@ -26,4 +29,37 @@ test "a comment that ends with a lone CR doesn't hide the bracket below it" with
     expect result.exit_code == 2 and result.stdout == ""
     expect result.stderr.starts_with("shaft-survey: line 27: ")
   })
+}
+
+fn expect_flips_to_be_refused(job: Job, picks: [u8]) {
+  readings = job.site.readings
+  if readings.is_empty() { return }
+
+  right = sheet_of(job)
+  wrong = sheet_of(job, picks.map(pick => readings[Int(pick) % readings.size]))
+  right_lines = right.lines()
+  var expected = List<Text>()
+  for index, line in wrong.lines() {
+    if line != right_lines[index] { expected.push("shaft-survey: line {index + 1}: ") }
+  }
+
+  with_tool(() => {
+    result = run_command("-", input: wrong)
+    expect result.exit_code == 2 and result.stdout == ""
+    complaints = result.stderr.lines()
+    expect complaints.size == expected.size
+    for index, start in expected { expect complaints[index].starts_with(start) }
+  })
+}
+
+test "flipping any one reading refuses the sheet at that line" (plan: LonePlan, pick: u8)
+    with scenarios {
+  expect_flips_to_be_refused(plan.job(), [pick])
+}
+
+test "flipping several readings refuses the sheet at just those lines" (
+  plan: LonePlan,
+  picks: [u8; 4],
+) with scenarios {
+  expect_flips_to_be_refused(plan.job(), picks)
 }

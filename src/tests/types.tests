@@ -1,7 +1,9 @@
 // Types of bracket, the order, and the advice to move all the rails.
 import server/scenarios { run_command }
 import ../main { sample, with_tool }
-import ./model { Rail }
+import ./generators { JobPlan }
+import ./model { Job, Rail }
+import ./model_runs { checked_run, expect_as_modeled }
 import ./sheets { expect_refusal, expect_report, sample_without_rails, with_limits }
 
 test "an undeclared type, or one whose ends are swapped, is refused at its line" with scenarios {
@@ -235,4 +237,31 @@ test "types go by the printed reach, and a move ignores a contradicted bracket" 
     Move all the rails toward the left by 0.1 to 40.0.
     """
   expect_report(with_limits(sheet), 1, report)
+}
+
+test "types, the order and the advice agree with the model, whichever way the axes point" (
+  plan: JobPlan,
+) with scenarios {
+  expect_as_modeled(plan.job())
+}
+
+// The picks choose a move on each axis, among those that the advice allows.
+pub fn expect_moves_to_mend(job: Job, picks: [u8; 2]) {
+  (_, across) = job.advice(true)
+  (_, along) = job.advice(false)
+  if across.is_empty() or along.is_empty() { return }
+
+  right = across[Int(picks[0]) % across.size]
+  back = along[Int(picks[1]) % along.size]
+  with_tool(() => {
+    _ = checked_run(job)
+    result = checked_run(job.moved(right, back)) else return
+    expect result.stdout.contains("To order: ")
+    expect not ["CLASH", "NO FIT", "toward"].any(word => result.stdout.contains(word))
+  })
+}
+
+test "making the advised moves leaves no clash and no NO FIT" (plan: JobPlan, picks: [u8; 2])
+    with scenarios {
+  expect_moves_to_mend(plan.job(), picks)
 }
