@@ -308,6 +308,45 @@ test "a CLASH asks for no reading if only the wall that it's inside is contradic
   expect_report(with_limits(sheet), 1, report)
 }
 
+test "each of a rail's estimates gets its own comparison, for the rows and the advice"
+    with scenarios {
+  sheet = """
+    positive x right
+    positive y back
+    plumb A x 0 y 0
+    plumb B x 100 y 0
+    type S from 40 to 110
+    landing G at 0
+      left -1000 from A
+    landing low at 1500
+      left -1125 from B
+    landing 1 at 3000
+      left -1010 from A
+    landing 2 at 6000
+      left -1020 from A
+    landing high at 7500
+      left -1095 from B
+    landing 3 at 9000
+      left -1030 from A
+    rail car x -900 y 0 wall left from A
+      brackets 8000 1000 4500 2000
+    """
+  report = """
+    Rail car at x -900.0, y 0.0, fixed to the left wall (plumb line A)
+      Height    Reach  Type    Notes
+      1000.0  MEASURE          take a reading here: landing low (plumb line B) is 20.0 off the estimate, which is over 15.0
+      2000.0  MEASURE          take a reading here: landing low (plumb line B) is 20.0 off the estimate, which is over 15.0
+      4500.0    115.0  NO FIT  estimated between landings 1 and 2
+      8000.0  MEASURE          take a reading here: landing high (plumb line B) is 30.0 off the estimate, which is over 15.0
+
+    Walls with no readings, and so no check for clashes: right, front, back.
+    Brackets with a reach: 1 of 4. Brackets to measure: 3. Rails that clash: 0.
+    To order: nothing. Brackets left out: 4.
+    Move all the rails toward the left by 5.0 to 75.0.
+    """
+  expect_report(with_limits(sheet), 1, report)
+}
+
 // Few of a random site's readings fall within an estimate of the same wall, so here they all do.
 // The rail's own line reads that wall at both ends of the shaft, and perhaps once in between.
 data Crowded { lone: LonePlan, ends: [Distance; 2], others: [(Level, LineNumber, Distance); 8] }

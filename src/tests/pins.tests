@@ -243,6 +243,40 @@ test "a pinned rail's NO FIT leaves its axis with no move, and the other with it
   expect_report(with_limits(sheet), 1, report)
 }
 
+test "a pinned rail's NO FIT on the back wall doesn't hold back a move to the right"
+    with scenarios {
+  sheet = """
+    positive x right
+    positive y back
+    plumb A x 0 y 0
+    type S from 40 to 110
+    landing G at 0
+      left -1000 from A
+      back 1600 from A
+    rail car x 0 y 1480 wall back from A
+      pinned
+      brackets 0
+    rail weight x -980 y 700 wall left from A
+      brackets 0
+    """
+  report = """
+    Rail car at x 0.0, y 1480.0, fixed to the back wall (plumb line A), pinned
+      Height  Reach  Type    Notes
+         0.0  120.0  NO FIT  measured at landing G
+
+    Rail weight at x -980.0, y 700.0, fixed to the left wall (plumb line A)
+      Height  Reach  Type    Notes
+         0.0   20.0  NO FIT  measured at landing G
+
+    Walls with no readings, and so no check for clashes: right, front.
+    Brackets with a reach: 2 of 2. Brackets to measure: 0. Rails that clash: 0.
+    To order: nothing. Brackets left out: 2.
+    Move the unpinned rails toward the right by 20.0 to 90.0.
+    No move toward the front or back makes all the rails fit.
+    """
+  expect_report(with_limits(sheet), 1, report)
+}
+
 data PinnedPlan { plan: JobPlan, is_pinned: [Bool; 3], is_roomy: Bool }
 
 // Few rails fit where they're drawn. So if `is_roomy`, the pinned ones get a type for any reach.

@@ -4,7 +4,7 @@ import ../main { sample, with_tool }
 import ./generators { LonePlan, Plan, mended }
 import ./model { Job, Rail, Site }
 import ./model_runs { checked_run, expect_as_modeled }
-import ./sheets { sample_without_rails }
+import ./sheets { expect_report, sample_without_rails, with_limits }
 
 test "the sample succeeds once it has more readings and the clash is mended" with scenarios {
   mended = sample().replace("x 985", "x 900") + """
@@ -49,6 +49,64 @@ test "one rail in trouble fails the run, wherever it's listed" with scenarios {
     expect result.exit_code == 1
     expect result.stdout.ends_with("\nBrackets with a reach: {summary}\n")
   })
+}
+
+test "a bracket that's a tenth past the readings or both limits is to be measured" with scenarios {
+  sheet = """
+    positive x right
+    positive y back
+    plumb A x 0 y 0
+    landing G at 0
+      left -1000 from A
+    landing 1 at 4000.1
+      left -1015.1 from A
+    rail car x -900 y 0 wall left from A
+      brackets -0.1 2000 4000.1
+    rail weight x 900 y 0 wall right from A
+      brackets 0
+    """
+  report = """
+    Rail car at x -900.0, y 0.0, fixed to the left wall (plumb line A)
+      Height    Reach  Notes
+        -0.1  MEASURE  take a reading here: the lowest reading is at 0.0 (landing G)
+      2000.0  MEASURE  take a reading here: spacing 4000.1 is over 4000.0 and shift 15.1 is over 15.0 between landings G and 1
+      4000.1    115.1  measured at landing 1
+
+    Rail weight at x 900.0, y 0.0, fixed to the right wall (plumb line A)
+      Height    Reach  Notes
+         0.0  MEASURE  take a reading here: this wall has no readings from this plumb line
+
+    Walls with no readings, and so no check for clashes: right, front, back.
+    Brackets with a reach: 1 of 4. Brackets to measure: 3. Rails that clash: 0.
+    """
+  expect_report(with_limits(sheet), 1, report)
+}
+
+test "a reach may round down to 0.0, but the least depth is a clash" with scenarios {
+  sheet = """
+    positive x right
+    positive y back
+    plumb A x 0 y 0
+    landing G at 0
+      right 1001 from A
+    landing 1 at 3000
+      right 999 from A
+    rail car x 1000 y 0 wall right from A
+      brackets 1425 1425.1 1500 1500.1
+    """
+  report = """
+    Rail car at x 1000.0, y 0.0, fixed to the right wall (plumb line A)
+      Height  Reach  Notes
+      1425.0    0.1  estimated between landings G and 1
+      1425.1    0.0  estimated between landings G and 1
+      1500.0    0.0  estimated between landings G and 1
+      1500.1  CLASH  0.1 inside the right wall (plumb line A), estimated between landings G and 1
+      CLASH: the rail is 1.0 inside the right wall (plumb line A), measured at landing 1
+
+    Walls with no readings, and so no check for clashes: left, front, back.
+    Brackets with a reach: 3 of 4. Brackets to measure: 0. Rails that clash: 1.
+    """
+  expect_report(with_limits(sheet), 1, report)
 }
 
 test "the report agrees with a plain model, whichever way the axes point" (plan: LonePlan)

@@ -5,7 +5,7 @@ import ../main { sample, with_tool }
 // These are the sample's limits, and those of every sheet that's written out in this folder.
 pub const limits = "limit spacing 4000\nlimit shift 15"
 
-const heading =
+pub const report_heading =
   "Lengths are in mm. Limits for an estimate: landing spacing 4000.0, wall shift 15.0."
 
 pub fn sample_without_rails() -> Text { sample().cut_text("rail ").0 }
@@ -17,7 +17,7 @@ pub fn with_limits(sheet: Str) -> Text { "{limits}\n{sheet}\n" }
 pub fn expect_report(sheet: Str, exit_code: u8, report: Str) {
   with_tool(() => {
     expect run_command("-", input: sheet)
-      == CommandResult { exit_code, stdout: "{heading}\n\n{report}\n" }
+      == CommandResult { exit_code, stdout: "{report_heading}\n\n{report}\n" }
   })
 }
 

@@ -239,6 +239,35 @@ test "types go by the printed reach, and a move ignores a contradicted bracket" 
   expect_report(with_limits(sheet), 1, report)
 }
 
+test "a move goes by the reach that a clashing bracket would get, not its depth" with scenarios {
+  sheet = """
+    positive x right
+    positive y back
+    plumb A x 0 y 0
+    type S from 60 to 70
+    landing G at 0
+      left -1000 from A
+    landing 1 at 1000
+      left -999.9 from A
+    rail car x -1005 y 0 wall left from A
+      brackets 500 600
+    """
+  report = """
+    Rail car at x -1005.0, y 0.0, fixed to the left wall (plumb line A)
+      Height  Reach  Type  Notes
+       500.0  CLASH        5.1 inside the left wall (plumb line A), estimated between landings G and 1
+       600.0  CLASH        5.1 inside the left wall (plumb line A), estimated between landings G and 1
+      CLASH: the rail is 5.0 inside the left wall (plumb line A), measured at landing G
+      CLASH: the rail is 5.1 inside the left wall (plumb line A), measured at landing 1
+
+    Walls with no readings, and so no check for clashes: right, front, back.
+    Brackets with a reach: 0 of 2. Brackets to measure: 0. Rails that clash: 1.
+    To order: nothing. Brackets left out: 2.
+    Move all the rails toward the right by 65.1 to 75.0.
+    """
+  expect_report(with_limits(sheet), 1, report)
+}
+
 test "types, the order and the advice agree with the model, whichever way the axes point" (
   plan: JobPlan,
 ) with scenarios {
