@@ -1,6 +1,9 @@
 // Whether a wall's other readings bear out an estimate's straight line.
-import ./profile { Contradiction, Profile, Reading, Span }
+import ./profile { Profile, Reading, Span }
 import ./shaft { Length, Mm }
+
+// A reading from another plumb line, which is `difference` off an estimate's straight line.
+pub data Contradiction { plumb: Text, reading: Reading, difference: Mm }
 
 spec fn wall_position(profile: Profile, reading: Reading) -> Int {
   reading.offset.units + match profile.wall {

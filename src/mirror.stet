@@ -101,7 +101,7 @@ proof fn gaps_are_equal(
     == exact_gap(b, wall_b, position_b, basis_b, height)
 }
 
-proof fn one_wall_gives_the_same_verdict(
+proof fn one_wall_gives_the_same_gap(
   a: Survey,
   b: Survey,
   wall_a: Profile,
@@ -113,10 +113,13 @@ proof fn one_wall_gives_the_same_verdict(
   require a.limits == b.limits and is_same_wall(a.axes, b.axes, wall_a, wall_b)
   require is_same_point(a.axes, b.axes, position_a, position_b)
 
-  claim are_alike(
-    a.verdict_against(wall_a, position_a, height),
-    b.verdict_against(wall_b, position_b, height),
-  )
+  claim is_inside(a, wall_a, position_a, height) == is_inside(b, wall_b, position_b, height)
+  claim match wall_a.look_up(height, a.limits) {
+    :known(basis) => wall_b.look_up(height, b.limits) is :known(same)
+      and fit_at(a.axes, wall_a, position_a, basis, height)
+        == fit_at(b.axes, wall_b, position_b, same, height)
+    :unknown(_) => wall_b.look_up(height, b.limits) is :unknown(_)
+  }
 
   same_readings_are_used(a.axes, b.axes, wall_a, wall_b, a.limits, height)
   if wall_a.look_up(height, a.limits) is :known(basis_a)
@@ -125,28 +128,21 @@ proof fn one_wall_gives_the_same_verdict(
   }
 }
 
-proof fn provisional_verdicts_are_alike(
+proof fn same_walls_are_cleared(
   a: Survey,
   b: Survey,
-  wall_a: Profile,
-  wall_b: Profile,
   position_a: Point,
   position_b: Point,
   height: Length,
 ) {
-  require is_same_shaft(a, b) and is_same_wall(a.axes, b.axes, wall_a, wall_b)
-  require is_same_point(a.axes, b.axes, position_a, position_b)
+  require is_same_shaft(a, b) and is_same_point(a.axes, b.axes, position_a, position_b)
 
-  claim are_alike(
-    a.provisional_verdict(wall_a, position_a, height),
-    b.provisional_verdict(wall_b, position_b, height),
-  )
+  claim clears_every_wall(a, position_a, height) == clears_every_wall(b, position_b, height)
 
-  one_wall_gives_the_same_verdict(a, b, wall_a, wall_b, position_a, position_b, height)
   prove every i, profile in a.profiles {
     is_inside(a, profile, position_a, height) == is_inside(b, b.profiles[i], position_b, height)
   } by {
-    one_wall_gives_the_same_verdict(a, b, profile, b.profiles[i], position_a, position_b, height)
+    one_wall_gives_the_same_gap(a, b, profile, b.profiles[i], position_a, position_b, height)
   }
 }
 
@@ -179,6 +175,27 @@ proof fn same_estimates_are_borne_out(
   }
 }
 
+proof fn same_brackets_are_contradicted(
+  a: Survey,
+  b: Survey,
+  wall_a: Profile,
+  wall_b: Profile,
+  height: Length,
+) {
+  require is_same_shaft(a, b) and is_same_wall(a.axes, b.axes, wall_a, wall_b)
+
+  claim if wall_a.look_up(height, a.limits) is :known(basis_a)
+      and wall_b.look_up(height, b.limits) is :known(basis_b) {
+    is_compared(none, a, wall_a, basis_a) == is_compared(none, b, wall_b, basis_b)
+  }
+
+  same_readings_are_used(a.axes, b.axes, wall_a, wall_b, a.limits, height)
+  if wall_a.look_up(height, a.limits) is :known(:estimated(span_a))
+      and wall_b.look_up(height, b.limits) is :known(:estimated(span_b)) {
+    same_estimates_are_borne_out(a, b, wall_a, wall_b, span_a, span_b)
+  }
+}
+
 pub proof fn directions_make_no_difference(
   a: Survey,
   b: Survey,
@@ -198,12 +215,9 @@ pub proof fn directions_make_no_difference(
   )
 
   height = heights[index]
-  provisional_verdicts_are_alike(a, b, wall_a, wall_b, position_a, position_b, height)
-  same_readings_are_used(a.axes, b.axes, wall_a, wall_b, a.limits, height)
-  if wall_a.look_up(height, a.limits) is :known(:estimated(span_a))
-      and wall_b.look_up(height, b.limits) is :known(:estimated(span_b)) {
-    same_estimates_are_borne_out(a, b, wall_a, wall_b, span_a, span_b)
-  }
+  one_wall_gives_the_same_gap(a, b, wall_a, wall_b, position_a, position_b, height)
+  same_walls_are_cleared(a, b, position_a, position_b, height)
+  same_brackets_are_contradicted(a, b, wall_a, wall_b, height)
 }
 
 pub spec fn is_same_rail(a: Survey, b: Survey, rail: Rail, rewritten: Rail) -> Bool {

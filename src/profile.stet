@@ -24,16 +24,8 @@ pub fn Limits.allows_shift(self, span: Span) -> Bool { span.shift() <= @shift }
 // The readings that give a wall's position at some height.
 pub type Basis = measured(Reading) | estimated(Span)
 
-// A reading from another plumb line, which is `difference` off an estimate's straight line.
-pub data Contradiction { plumb: Text, reading: Reading, difference: Mm }
-
 // Why a wall's position isn't known at some height.
-pub type Doubt =
-  | no_readings
-  | below_lowest(Reading)
-  | above_highest(Reading)
-  | over_limit(Span)
-  | contradicted(Contradiction)
+pub type Doubt = no_readings | below_lowest(Reading) | above_highest(Reading) | over_limit(Span)
 
 pub type Lookup = known(Basis) | unknown(Doubt)
 
@@ -66,7 +58,7 @@ pub spec fn is_sound(basis: Basis, profile: Profile, limits: Limits, height: Len
   }
 }
 
-// Whether the profile alone makes this a true reason to ask for another measurement at the height.
+// Whether this is a true reason why the wall isn't known at the height.
 pub spec fn is_justified(doubt: Doubt, profile: Profile, limits: Limits, height: Length) -> Bool {
   match doubt {
     :no_readings => profile.readings.is_empty()
@@ -76,7 +68,6 @@ pub spec fn is_justified(doubt: Doubt, profile: Profile, limits: Limits, height:
       and every other in profile.readings { other.height <= highest.height < height }
     :over_limit(span) => are_neighbors(profile, span.below, span.above, height)
       and not are_within(limits, span.below, span.above)
-    :contradicted(_) => false
   }
 }
 

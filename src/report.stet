@@ -5,7 +5,7 @@ import ./order { Order, lists_each_type_once, order_for }
 import ./profile { Basis, Doubt, Limits, Span }
 import ./shaft { Axis, Wall }
 import ./sheet { Sheet }
-import ./survey { Assessment, Bracket, Clash, Rail, Survey }
+import ./survey { Assessment, Bracket, Clash, Rail, Request, Survey }
 
 fn basis_text(basis: Basis) -> Text {
   match basis {
@@ -31,13 +31,17 @@ fn doubt_text(doubt: Doubt, limits: Limits) -> Text {
     :above_highest(highest) =>
       "the highest reading is at {highest.height} (landing {highest.landing})"
     :over_limit(span) => exceeded_limits(span, limits)
-    :contradicted(found) => "landing {found.reading.landing} (plumb line {found.plumb}) "
-      + "is {found.difference} off the estimate, which is over {limits.shift}"
   }
 }
 
-fn request_text(doubt: Doubt, limits: Limits) -> Text {
-  "take a reading here: {doubt_text(doubt, limits)}"
+fn request_text(request: Request, limits: Limits) -> Text {
+  reason = match request {
+    :unknown(doubt) => doubt_text(doubt, limits)
+    :contradicted(found) => "landing {found.reading.landing} (plumb line {found.plumb}) "
+      + "is {found.difference} off the estimate, which is over {limits.shift}"
+  }
+
+  "take a reading here: {reason}"
 }
 
 fn clash_text(clash: Clash) -> Text {
@@ -62,12 +66,15 @@ fn bracket_row(rail: Rail, bracket: Bracket, limits: Limits) -> List<Text> {
       kind = if rail.type_for(bracket) is some(chosen) { chosen.name[..] } else { "NO FIT" }
       table_row(rail, height, "{reach}", kind, basis_text(basis))
     }
-    :clash(clash, _) => {
+    :clash(clash, contradiction) => {
       var notes = clash_text(clash)
-      if bracket.verdict.doubt() is some(doubt) { notes.add("; {request_text(doubt, limits)}") }
+      if contradiction is some(found) {
+        notes.add("; {request_text(:contradicted(found), limits)}")
+      }
+
       table_row(rail, height, "CLASH", "", notes)
     }
-    :measure(doubt) => table_row(rail, height, "MEASURE", "", request_text(doubt, limits))
+    :measure(request) => table_row(rail, height, "MEASURE", "", request_text(request, limits))
   }
 }
 
@@ -97,9 +104,7 @@ fn unmeasured_walls(survey: Survey) -> Text {
 fn summary(assessments: [Assessment]) -> Text {
   // A verdict is large, so only what's counted is copied from it.
   tallies = assessments.flat_map(each => {
-    each.brackets.map(
-      bracket => (bracket.verdict is :reach(_, _), bracket.verdict.doubt() is not none)
-    )
+    each.brackets.map(bracket => (bracket.verdict is :reach(_, _), bracket.verdict.needs_reading()))
   })
 
   with_reach = tallies.count(((has_reach, _)) => has_reach)

@@ -2,14 +2,16 @@
 part mirror
 
 import ./catalog { BracketType, choose, has_type_for }
-import ./contradiction { exact_difference, is_borne_out, is_worst, worst_contradiction }
+import ./contradiction {
+  Contradiction, exact_difference, is_borne_out, is_worst, worst_contradiction,
+}
 import ./fit {
   clear_between, denominator, exact_gap, fit_at, gap_at_landing, is_rounded, nearest_gap,
   nearest_tenth,
 }
 import ./profile {
-  Basis, Contradiction, Doubt, Limits, Plumb, Profile, Reading, Span, are_neighbors, is_justified,
-  is_known, is_sound, neighbors_are_the_basis,
+  Basis, Doubt, Limits, Plumb, Profile, Reading, Span, are_neighbors, is_justified, is_known,
+  is_sound, neighbors_are_the_basis,
 }
 import ./shaft { Axes, Axis, Gap, Length, Mm, Point, Wall }
 
@@ -31,18 +33,18 @@ pub data Rail {
 // A rail is `depth` inside a wall, according to readings from the plumb line.
 pub data Clash { wall: Wall, plumb: Text, basis: Basis, depth: Mm }
 
+// What the readings say of a bracket's own wall, wherever its rail stands. A wall that's known by
+// an estimate may still be contradicted.
+pub type Finding = known(Basis, Contradiction?) | unknown(Doubt)
+
+// Why a bracket needs another reading.
+pub type Request = unknown(Doubt) | contradicted(Contradiction)
+
 // A clash comes with any contradiction of the estimate of the bracket's own wall, whichever wall
 // the rail is inside.
-pub type Verdict = reach(Mm, Basis) | clash(Clash, Contradiction?) | measure(Doubt)
+pub type Verdict = reach(Mm, Basis) | clash(Clash, Contradiction?) | measure(Request)
 
-// Why the bracket needs a reading, if it does.
-pub fn Verdict.doubt(self) -> Doubt? {
-  match self {
-    :reach(_, _) | :clash(_, none) => none
-    :clash(_, some(found)) => :contradicted(found)
-    :measure(doubt) => doubt
-  }
-}
+pub fn Verdict.needs_reading(self) -> Bool { self is :measure(_) | :clash(_, some(_)) }
 
 pub data Bracket { height: Length, verdict: Verdict }
 pub data Assessment { rail: Rail, brackets: List<Bracket>, landing_clashes: List<Clash> }
@@ -60,10 +62,79 @@ pub fn Survey.profile_of(self, wall: Wall, plumb: Plumb) -> Profile {
   found else Profile { wall, plumb, readings: [] }
 }
 
+// Whether there's a contradiction exactly when the basis is an estimate that the wall's other
+// readings don't bear out, and it names the worst of them.
+spec fn is_compared(
+  contradiction: Contradiction?,
+  survey: Survey,
+  own_wall: Profile,
+  basis: Basis,
+) -> Bool {
+  if basis is :estimated(span)
+      and not is_borne_out(survey.profiles, own_wall, span.below, span.above, survey.limits.shift) {
+    contradiction is some(found)
+      and found.difference > survey.limits.shift
+      and is_worst(found, survey.profiles, own_wall, span)
+  } else {
+    contradiction is none
+  }
+}
+
+spec fn is_true_finding(
+  finding: Finding,
+  survey: Survey,
+  own_wall: Profile,
+  height: Length,
+) -> Bool {
+  lookup = own_wall.look_up(height, survey.limits)
+  match finding {
+    :unknown(doubt) => lookup == :unknown(doubt)
+    :known(basis, contradiction) =>
+      lookup == :known(basis) and is_compared(contradiction, survey, own_wall, basis)
+  }
+}
+
+// Gives the findings for one rail's brackets. Their heights rise, so keeping the last comparison
+// means that each estimate is only compared once, however many brackets share it.
+pub type Finder {
+  pub readonly survey: read Survey,
+  pub readonly own_wall: read Profile,
+  compared: Span? = none,
+  contradiction: Contradiction? = none,
+}
+  claim if @compared is some(span) {
+    @contradiction == worst_contradiction(@survey.profiles, @own_wall, span, @survey.limits.shift)
+  }
+
+pub fn Finder.new(survey: Survey, own_wall: Profile) -> Finder { Finder { survey, own_wall } }
+
+pub fn Finder.finding_at(edit self, height: Length) -> Finding {
+  claim @survey == old @survey and @own_wall == old @own_wall
+  claim is_true_finding(result, @survey, @own_wall, height)
+
+  match @own_wall.look_up(height, @survey.limits) {
+    :unknown(doubt) => :unknown(doubt)
+    :known(:measured(reading)) => :known(:measured(reading), none)
+    :known(:estimated(span)) => {
+      if @compared != span {
+        @contradiction =
+          worst_contradiction(@survey.profiles, @own_wall, span, @survey.limits.shift)
+        @compared = span
+      }
+
+      :known(:estimated(span), @contradiction)
+    }
+  }
+}
+
 // Whether the wall is known at the height, and the position is inside it.
 spec fn is_inside(survey: Survey, profile: Profile, position: Point, height: Length) -> Bool {
   profile.look_up(height, survey.limits) is :known(basis)
     and exact_gap(survey.axes, profile, position, basis, height) < 0
+}
+
+spec fn clears_every_wall(survey: Survey, position: Point, height: Length) -> Bool {
+  every profile in survey.profiles { not is_inside(survey, profile, position, height) }
 }
 
 // Whether the clash names the profile's wall and plumb line, readings of it that may be used at the
@@ -85,83 +156,82 @@ spec fn describes(
     )
 }
 
-// Judges a bracket by one wall alone.
-fn Survey.verdict_against(self, profile: Profile, position: Point, height: Length) -> Verdict {
-  claim (result is :clash(_, _)) == is_inside(self, profile, position, height)
-  claim if result is :clash(clash, _) { describes(clash, self, profile, position, height) }
-
-  match profile.look_up(height, @limits) {
-    :unknown(doubt) => :measure(doubt)
-    :known(basis) => match fit_at(@axes, profile, position, basis, height) {
-      :clear_by(reach) => :reach(reach, basis)
-      :inside_by(depth) =>
-        :clash(Clash { wall: profile.wall, plumb: profile.plumb.name, basis, depth }, none)
-    }
+// The first clash with a wall that's known at the height.
+fn Survey.first_clash(self, position: Point, height: Length) -> Clash? {
+  claim (result is none) == clears_every_wall(self, position, height)
+  claim if result is some(clash) {
+    any profile in @profiles { describes(clash, self, profile, position, height) }
   }
-}
-
-// Judges a bracket that's fixed to `own_wall`, for a rail at the position. An estimate of that wall
-// still has to be compared with the wall's other readings, which `brackets` does.
-fn Survey.provisional_verdict(self, own_wall: Profile, position: Point, height: Length) -> Verdict {
-  claim if result is :reach(reach, basis) {
-    is_sound(basis, own_wall, @limits, height)
-      and is_rounded(
-        :clear_by(reach),
-        exact_gap(@axes, own_wall, position, basis, height),
-        denominator(basis),
-      )
-      and every profile in @profiles { not is_inside(self, profile, position, height) }
-  }
-
-  claim result is :clash(_, none) or result == @verdict_against(own_wall, position, height)
-  claim (result is :measure(_)) == (own_wall.look_up(height, @limits) is :unknown(_))
-  claim if result is :measure(doubt) { is_justified(doubt, own_wall, @limits, height) }
-  claim if result is :clash(_, _) {
-    is_inside(self, own_wall, position, height)
-      or any profile in @profiles { is_inside(self, profile, position, height) }
-  }
-
-  claim if result is :clash(clash, _) {
-    clash.depth > 0
-      and if is_inside(self, own_wall, position, height) {
-        describes(clash, self, own_wall, position, height)
-      } else {
-        any profile in @profiles { describes(clash, self, profile, position, height) }
-      }
-  }
-
-  verdict = @verdict_against(own_wall, position, height)
-  if verdict is not :reach(_, _) { return verdict }
 
   for profile in @profiles {
-    if @verdict_against(profile, position, height) is :clash(clash, _) {
-      return :clash(clash, none)
+    :known(basis) = profile.look_up(height, @limits) else continue
+    if fit_at(@axes, profile, position, basis, height) is :inside_by(depth) {
+      return Clash { wall: profile.wall, plumb: profile.plumb.name, basis, depth }
     }
   }
 
-  verdict
+  none
 }
 
-// Whether the verdict is the provisional one, except that a contradicted estimate of the bracket's
-// own wall brings a request that names the worst reading. That replaces a reach, but not a clash.
-spec fn is_final(
+// Whether this is the verdict for a bracket that's fixed to `own_wall`, on a rail at the position.
+spec fn is_true_verdict(
   verdict: Verdict,
-  provisional: Verdict,
   survey: Survey,
   own_wall: Profile,
+  position: Point,
   height: Length,
 ) -> Bool {
-  if own_wall.look_up(height, survey.limits) is :known(:estimated(span))
-      and not is_borne_out(survey.profiles, own_wall, span.below, span.above, survey.limits.shift) {
-    verdict.doubt() is some(:contradicted(found))
-      and found.difference > survey.limits.shift
-      and is_worst(found, survey.profiles, own_wall, span)
-      and match provisional {
-        :clash(clash, _) => verdict == :clash(clash, found)
-        else => verdict == :measure(:contradicted(found))
+  :known(basis) = own_wall.look_up(height, survey.limits)
+    else return verdict is :measure(:unknown(doubt))
+      and is_justified(doubt, own_wall, survey.limits, height)
+
+  is_inside_own = is_inside(survey, own_wall, position, height)
+  is_clear = not is_inside_own and clears_every_wall(survey, position, height)
+  gap = exact_gap(survey.axes, own_wall, position, basis, height)
+  match verdict {
+    :reach(reach, used) => is_clear
+      and is_compared(none, survey, own_wall, basis)
+      and used == basis
+      and is_sound(basis, own_wall, survey.limits, height)
+      and is_rounded(:clear_by(reach), gap, denominator(basis))
+    :clash(clash, contradiction) => not is_clear
+      and is_compared(contradiction, survey, own_wall, basis)
+      and clash.depth > 0
+      and if is_inside_own {
+        describes(clash, survey, own_wall, position, height)
+      } else {
+        any profile in survey.profiles { describes(clash, survey, profile, position, height) }
       }
-  } else {
-    verdict == provisional
+    :measure(request) =>
+      is_clear and request is :contradicted(found) and is_compared(found, survey, own_wall, basis)
+  }
+}
+
+fn Survey.verdict(
+  self,
+  own_wall: Profile,
+  take finding: Finding,
+  position: Point,
+  height: Length,
+) -> Verdict {
+  proved require is_true_finding(finding, self, own_wall, height)
+  claim is_true_verdict(result, self, own_wall, position, height)
+
+  match take finding {
+    :unknown(doubt) => :measure(:unknown(doubt))
+    :known(basis, contradiction) => match fit_at(@axes, own_wall, position, basis, height) {
+      :inside_by(depth) => {
+        clash = Clash { wall: own_wall.wall, plumb: own_wall.plumb.name, basis, depth }
+        :clash(clash, contradiction)
+      }
+      :clear_by(reach) => if @first_clash(position, height) is some(clash) {
+        :clash(clash, contradiction)
+      } else if contradiction is some(found) {
+        :measure(:contradicted(found))
+      } else {
+        :reach(reach, basis)
+      }
+    }
   }
 }
 
@@ -169,39 +239,12 @@ fn Survey.brackets(self, own_wall: Profile, position: Point, heights: [Length]) 
   claim result.size == heights.size
   claim every i, height in heights {
     result[i].height == height
-      and is_final(
-        result[i].verdict,
-        @provisional_verdict(own_wall, position, height),
-        self,
-        own_wall,
-        height,
-      )
+      and is_true_verdict(result[i].verdict, self, own_wall, position, height)
   }
 
-  // The heights rise, so keeping the last comparison means that each estimate is only compared
-  // once, however many brackets share it.
-  var compared: Span? = none, contradiction: Contradiction? = none
-  var brackets = List<Bracket>()
+  var finder = Finder(self, own_wall), brackets = List<Bracket>()
   for height in heights {
-    invariant if compared is some(span) {
-      contradiction == worst_contradiction(@profiles, own_wall, span, @limits.shift)
-    }
-
-    var verdict = @provisional_verdict(own_wall, position, height)
-    if own_wall.look_up(height, @limits) is :known(:estimated(span)) {
-      if compared != span {
-        contradiction = worst_contradiction(@profiles, own_wall, span, @limits.shift)
-        compared = span
-      }
-
-      if contradiction is some(found) {
-        verdict = match verdict {
-          :clash(clash, _) => :clash(clash, found)
-          else => :measure(:contradicted(found))
-        }
-      }
-    }
-
+    verdict = @verdict(own_wall, finder.finding_at(height), position, height)
     brackets.push(Bracket { height, verdict })
   }
 
@@ -306,13 +349,11 @@ proof fn only_a_settled_wall_gives_a_reach(
   height: Length,
   verdict: Verdict,
 ) {
-  spec provisional = survey.provisional_verdict(own_wall, position, height)
-
-  require is_final(verdict, provisional, survey, own_wall, height)
+  require is_true_verdict(verdict, survey, own_wall, position, height)
 
   claim (verdict is :reach(_, _))
-    == (provisional is :reach(_, _) and is_settled(survey, own_wall, height))
-  claim (verdict.doubt() is none) == is_settled(survey, own_wall, height)
+    == (verdict is not :clash(_, _) and is_settled(survey, own_wall, height))
+  claim verdict.needs_reading() == not is_settled(survey, own_wall, height)
 
   if own_wall.look_up(height, survey.limits) is :known(basis) {
     neighbors_are_the_basis(own_wall, survey.limits, height, basis)
@@ -330,11 +371,11 @@ pub fn Survey.assess(self, rail: Rail) -> Assessment {
   claim result.rail == rail and result.brackets.size == rail.bracket_heights.size
   claim every i, height in rail.bracket_heights {
     result.brackets[i].height == height
-      and is_final(
+      and is_true_verdict(
         result.brackets[i].verdict,
-        @provisional_verdict(@profile_of(rail.wall, rail.plumb), rail.position, height),
         self,
         @profile_of(rail.wall, rail.plumb),
+        rail.position,
         height,
       )
   }
@@ -354,8 +395,8 @@ pub fn Survey.assess(self, rail: Rail) -> Assessment {
 
   // The readings alone decide which brackets are to be measured.
   claim every i, height in rail.bracket_heights {
-    (result.brackets[i].verdict.doubt() is none)
-      == is_settled(self, @profile_of(rail.wall, rail.plumb), height)
+    result.brackets[i].verdict.needs_reading()
+      == not is_settled(self, @profile_of(rail.wall, rail.plumb), height)
   }
 
   claim result.landing_clashes.is_empty() == clears_every_reading(self, rail.position)
@@ -385,9 +426,8 @@ pub fn Survey.assess(self, rail: Rail) -> Assessment {
 
   prove every i, height in rail.bracket_heights {
     (brackets[i].verdict is :reach(_, _))
-        == (@provisional_verdict(own_wall, rail.position, height) is :reach(_, _)
-          and is_settled(self, own_wall, height))
-      and (brackets[i].verdict.doubt() is none) == is_settled(self, own_wall, height)
+        == (brackets[i].verdict is not :clash(_, _) and is_settled(self, own_wall, height))
+      and brackets[i].verdict.needs_reading() == not is_settled(self, own_wall, height)
   } by {
     only_a_settled_wall_gives_a_reach(self, own_wall, rail.position, height, brackets[i].verdict)
   }
@@ -407,11 +447,11 @@ pub proof fn a_move_changes_nothing_to_measure(survey: Survey, rail: Rail, place
   spec before = survey.assess(rail)
   spec after = survey.assess(placed)
   claim every i, bracket in before.brackets {
-    (after.brackets[i].verdict.doubt() is none) == (bracket.verdict.doubt() is none)
+    after.brackets[i].verdict.needs_reading() == bracket.verdict.needs_reading()
   }
 
-  claim after.brackets.count(bracket => bracket.verdict.doubt() is not none)
-    == before.brackets.count(bracket => bracket.verdict.doubt() is not none)
+  claim after.brackets.count(bracket => bracket.verdict.needs_reading())
+    == before.brackets.count(bracket => bracket.verdict.needs_reading())
 }
 
 // The least gap that any reading leaves between the position and the wall, if it has any readings.
@@ -462,28 +502,13 @@ pub fn Survey.settled_gaps(self, rail: Rail) -> List<Gap> {
   }
 
   own_wall = @profile_of(rail.wall, rail.plumb)
-
-  // As in `brackets`, each estimate is only compared once.
-  var compared: Span? = none, is_contradicted = false
-  var gaps = List<Gap>()
+  var finder = Finder(self, own_wall), gaps = List<Gap>()
   for height in rail.bracket_heights {
-    invariant if compared is some(span) {
-      is_contradicted
-        == not is_borne_out(@profiles, own_wall, span.below, span.above, @limits.shift)
-    }
-
-    :known(basis) = own_wall.look_up(height, @limits) else continue
+    :known(basis, contradiction) = finder.finding_at(height) else continue
     proof neighbors_are_the_basis(own_wall, @limits, height, basis)
-    if basis is :estimated(span) {
-      if compared != span {
-        is_contradicted = worst_contradiction(@profiles, own_wall, span, @limits.shift) is not none
-        compared = span
-      }
-
-      if is_contradicted { continue }
+    if contradiction is none {
+      gaps.push(nearest_gap(@axes, own_wall, rail.position, basis, height))
     }
-
-    gaps.push(nearest_gap(@axes, own_wall, rail.position, basis, height))
   }
 
   gaps

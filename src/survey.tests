@@ -31,7 +31,7 @@ test "a bracket gets a reach, a clash or a request for a measurement" {
   survey = survey_with([])
   expect survey.judge(400, 1500) == :reach(90, :estimated(span(500, 480)))
   expect survey.judge(495, 1500) is :clash(Clash { wall: :right, depth: 5, .. }, none)
-  expect survey.judge(400, 3000.1) is :measure(:above_highest(_))
+  expect survey.judge(400, 3000.1) is :measure(:unknown(:above_highest(_)))
 }
 
 test "the reach comes from the rail's own plumb line, but any line can show a clash" {
