@@ -4,7 +4,7 @@
 // Trying moves in turn could take a billion steps. So each wall and each bracket rules out whole
 // stretches of moves, and the advice is the first stretch that's left. Stretches are in tenths of a
 // millimeter.
-part mirrored_advice, moving
+part proofs/mirrored_advice, proofs/moving
 
 import ./catalog { BracketType, has_type_for }
 import ./fit { denominator, exact_gap, gap_at_landing, nearest_tenth }

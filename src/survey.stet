@@ -1,5 +1,5 @@
 // What the whole survey says about a rail: a verdict for each bracket, and any clashes.
-part mirror
+part proofs/mirror, proofs/verdicts
 
 import ./catalog { BracketType, choose, has_type_for }
 import ./contradiction {
@@ -315,22 +315,6 @@ fn Survey.landing_clashes(self, position: Point) -> List<Clash> {
   })
 }
 
-// Checking the landings is enough for the whole rail, since estimates are straight lines.
-pub proof fn no_clash_hides_between_landings(
-  survey: Survey,
-  profile: Profile,
-  position: Point,
-  height: Length,
-) {
-  require survey.profiles.has(profile) and clears_every_reading(survey, position)
-
-  claim not is_inside(survey, profile, position, height)
-
-  if profile.look_up(height, survey.limits) is :known(:estimated(span)) {
-    clear_between(survey.axes, profile, position, span, height)
-  }
-}
-
 // Whether the wall is known at the height, and no other reading contradicts an estimate there.
 spec fn is_settled(survey: Survey, own_wall: Profile, height: Length) -> Bool {
   is_known(own_wall, survey.limits, height) and every below in own_wall.readings {
@@ -339,24 +323,6 @@ spec fn is_settled(survey: Survey, own_wall: Profile, height: Length) -> Bool {
         is_borne_out(survey.profiles, own_wall, below, above, survey.limits.shift)
       }
     }
-  }
-}
-
-proof fn only_a_settled_wall_gives_a_reach(
-  survey: Survey,
-  own_wall: Profile,
-  position: Point,
-  height: Length,
-  verdict: Verdict,
-) {
-  require is_true_verdict(verdict, survey, own_wall, position, height)
-
-  claim (verdict is :reach(_, _))
-    == (verdict is not :clash(_, _) and is_settled(survey, own_wall, height))
-  claim verdict.needs_reading() == not is_settled(survey, own_wall, height)
-
-  if own_wall.look_up(height, survey.limits) is :known(basis) {
-    neighbors_are_the_basis(own_wall, survey.limits, height, basis)
   }
 }
 
@@ -411,23 +377,9 @@ pub fn Survey.assess(self, rail: Rail) -> Assessment {
 
   own_wall = @profile_of(rail.wall, rail.plumb)
   brackets = @brackets(own_wall, rail.position, rail.bracket_heights)
-
-  prove if clears_every_reading(self, rail.position) {
-    every height in rail.bracket_heights {
-      every profile in @profiles { not is_inside(self, profile, rail.position, height) }
-    }
-  } by {
-    prove every height in rail.bracket_heights {
-      every profile in @profiles { not is_inside(self, profile, rail.position, height) }
-    } by {
-      no_clash_hides_between_landings(self, profile, rail.position, height)
-    }
-  }
-
+  proof landings_show_every_clash(self, rail.position, rail.bracket_heights)
   prove every i, height in rail.bracket_heights {
-    (brackets[i].verdict is :reach(_, _))
-        == (brackets[i].verdict is not :clash(_, _) and is_settled(self, own_wall, height))
-      and brackets[i].verdict.needs_reading() == not is_settled(self, own_wall, height)
+    brackets[i].verdict.needs_reading() == not is_settled(self, own_wall, height)
   } by {
     only_a_settled_wall_gives_a_reach(self, own_wall, rail.position, height, brackets[i].verdict)
   }
@@ -438,20 +390,6 @@ pub fn Survey.assess(self, rail: Rail) -> Assessment {
 // Whether the rail is clear of the walls, and each of its brackets has a reach.
 pub fn Assessment.is_ready(self) -> Bool {
   @landing_clashes.is_empty() and @brackets.all(bracket => bracket.verdict is :reach(_, _))
-}
-
-// No move of a rail brings up a reading that wasn't asked for before it, or does away with one.
-pub proof fn a_move_changes_nothing_to_measure(survey: Survey, rail: Rail, placed: Rail) {
-  require placed == Rail { ..rail, position: placed.position }
-
-  spec before = survey.assess(rail)
-  spec after = survey.assess(placed)
-  claim every i, bracket in before.brackets {
-    after.brackets[i].verdict.needs_reading() == bracket.verdict.needs_reading()
-  }
-
-  claim after.brackets.count(bracket => bracket.verdict.needs_reading())
-    == before.brackets.count(bracket => bracket.verdict.needs_reading())
 }
 
 // The least gap that any reading leaves between the position and the wall, if it has any readings.
@@ -561,37 +499,6 @@ pub fn Assessment.has_misfit(self) -> Bool {
 
   not @rail.types.is_empty()
     and @brackets.any(each => each.verdict is :reach(_, _) and @rail.type_for(each) is none)
-}
-
-// An estimated reach is never further than the shift limit from a gap that any plumb line measured
-// to the same wall at the bracket's own height.
-pub proof fn a_reach_fits_what_was_measured_there(
-  survey: Survey,
-  rail: Rail,
-  index: Size,
-  other: Profile,
-  reading: Reading,
-) {
-  require index < rail.bracket_heights.size and survey.profiles.has(other)
-  require other.wall == rail.wall and other.readings.has(reading)
-  require reading.height == rail.bracket_heights[index]
-
-  spec gap = gap_at_landing(survey.axes, other, rail.position, reading)
-  claim if survey.assess(rail).brackets[index].verdict is :reach(reach, :estimated(_)) {
-    -survey.limits.shift <= reach - gap <= survey.limits.shift
-  }
-
-  if survey.assess(rail).brackets[index].verdict is :reach(reach, :estimated(span)) {
-    own_wall = survey.profile_of(rail.wall, rail.plumb)
-    spacing = denominator(:estimated(span))
-    estimated = exact_gap(survey.axes, own_wall, rail.position, :estimated(span), reading.height)
-    measured = exact_gap(survey.axes, other, rail.position, :measured(reading), reading.height)
-    prove span.below.height < reading.height < span.above.height
-    prove is_rounded(:clear_by(reach), estimated, spacing)
-    prove exact_difference(own_wall, span.below, span.above, other, reading)
-      == (estimated - measured * spacing).abs()
-    prove (estimated - measured * spacing).abs() <= survey.limits.shift.units * spacing
-  }
 }
 
 pub spec fn differs_only_by_pin(rail: Rail, other: Rail) -> Bool {

@@ -1,4 +1,5 @@
-// Proves that a rail which is moved as advised has no clash and no NO FIT.
+// Proves that a rail which is moved as advised has no clash and no NO FIT, and needs the same
+// readings as before.
 part of advice
 
 // Whether the advice allows that move. An axis that needs none has to stay where it is.
@@ -155,4 +156,18 @@ pub proof fn no_move_is_for_a_pinned_rail(survey: Survey, rails: [Rail], axis: A
 
   prove fits(survey, rails, move.toward, move.shortest.units)
   prove not fits(survey, rails, move.toward, 0)
+}
+
+// No move of a rail brings up a reading that wasn't asked for before it, or does away with one.
+pub proof fn a_move_changes_nothing_to_measure(survey: Survey, rail: Rail, placed: Rail) {
+  require placed == Rail { ..rail, position: placed.position }
+
+  spec before = survey.assess(rail)
+  spec after = survey.assess(placed)
+  claim every i, bracket in before.brackets {
+    after.brackets[i].verdict.needs_reading() == bracket.verdict.needs_reading()
+  }
+
+  claim after.brackets.count(bracket => bracket.verdict.needs_reading())
+    == before.brackets.count(bracket => bracket.verdict.needs_reading())
 }
