@@ -8,11 +8,12 @@ part proofs/mirrored_advice, proofs/moving
 
 import ./catalog { BracketType, has_type_for }
 import ./fit { denominator, exact_gap, gap_at_landing, nearest_tenth }
+import ./order { covers_every_reach }
 import ./shaft { Axes, Axis, Gap, Length, Mm, Point, Wall, max_length, wall_ahead }
 import ./stretch { Stretch, cover, is_covered, is_in, is_within, uncovered }
 import ./survey {
-  Assessment, Rail, Survey, a_clear_rail_reaches_its_settled_gaps, covers_every_reach, is_same_rail,
-  is_same_shaft, settled_gap, settled_gaps_are_equal,
+  Assessment, Rail, Survey, a_clear_rail_reaches_its_settled_gaps, is_same_rail, is_same_shaft,
+  settled_gap, settled_gaps_are_equal,
 }
 
 // It has no `furthest` if nothing ends it.

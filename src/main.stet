@@ -7,9 +7,10 @@ import cli
 import io
 import system
 import ./invisible { is_invisible, spell_out_invisible }
+import ./order { covers_every_reach, has_misfit }
 import ./report
 import ./sheet { read_sheet }
-import ./survey { can_go_in, covers_every_reach }
+import ./survey { can_go_in }
 import ./syntax { Refusal }
 
 const exit_ready: u8 = 0
@@ -91,7 +92,7 @@ fn main() -> u8 {
     return exit_output_lost
   }
 
-  if assessments.all(assessment => assessment.is_ready() and not assessment.has_misfit()) {
+  if assessments.all(assessment => assessment.is_ready() and not has_misfit(assessment)) {
     exit_ready
   } else {
     exit_needs_attention

@@ -1,15 +1,51 @@
-// How many brackets of each type to order.
-import ./catalog { BracketType }
-import ./survey { Assessment, differs_only_by_pin }
+// Which type each bracket gets, and how many of each to order.
+part proofs/mirrored_types, proofs/pins
+
+import ./catalog { BracketType, choose, has_type_for }
+import ./survey {
+  Assessment, Bracket, Rail, Survey, directions_make_no_difference, is_same_rail, is_same_shaft,
+}
 
 pub data OrderLine { name: Text, count: Int }
 
 // The brackets that are left out are those that have no type.
 pub data Order { lines: List<OrderLine>, left_out: Int }
 
+// Returns none if the bracket has no reach, or none of the rail's types covers it.
+pub fn type_for(rail: Rail, bracket: Bracket) -> read BracketType? {
+  claim (result is not none)
+    == (bracket.verdict is :reach(reach, _) and has_type_for(rail.types, reach.units))
+  claim if result is some(chosen) {
+    rail.types.has(chosen)
+      and bracket.verdict is :reach(reach, _)
+      and catalog.is_best(chosen, rail.types, reach.units)
+  }
+
+  :reach(reach, _) = bracket.verdict else return none
+  choose(rail.types, reach)
+}
+
+pub spec fn covers_every_reach(assessment: Assessment) -> Bool {
+  every bracket in assessment.brackets {
+    if bracket.verdict is :reach(reach, _) { has_type_for(assessment.rail.types, reach.units) }
+  }
+}
+
+// Whether some bracket says NO FIT, which none does on a sheet with no types.
+pub fn has_misfit(assessment: Assessment) -> Bool {
+  claim result == (assessment.rail.types.size > 0 and not covers_every_reach(assessment))
+
+  not assessment.rail.types.is_empty()
+    and assessment.brackets.any(
+      each => each.verdict is :reach(_, _) and type_for(assessment.rail, each) is none
+    )
+}
+
 // How many brackets got the type with that name, or no type if it's none.
 spec fn given(assessments: [Assessment], name: Text?) -> Int {
-  assessments.sum(each => each.brackets.count(bracket => each.rail.type_for(bracket)?.name == name))
+  assessments.sum(
+    each => each.brackets.count(bracket => type_for(each.rail, bracket)?.name == name)
+  )
 }
 
 // The name of each bracket's type, if it has one.
@@ -25,7 +61,7 @@ fn choices(assessments: [Assessment]) -> List<Text?> {
     }
   }
 
-  assessments.flat_map(each => each.brackets.map(bracket => each.rail.type_for(bracket)?.name))
+  assessments.flat_map(each => each.brackets.map(bracket => type_for(each.rail, bracket)?.name))
 }
 
 // Names that differ can't count the same bracket twice.
@@ -73,13 +109,4 @@ pub fn order_for(types: [BracketType], assessments: [Assessment]) -> Order {
       + chosen.count(name => types.any(kind => name == kind.name))
     == chosen.size
   Order { lines, left_out: chosen.count(name => name is none) }
-}
-
-// The order has just these counts, of each type and of the brackets that are left out.
-pub proof fn pins_change_no_count(before: [Assessment], after: [Assessment], name: Text?) {
-  require before.size == after.size and every i, each in before {
-    differs_only_by_pin(each.rail, after[i].rail) and each.brackets == after[i].brackets
-  }
-
-  claim given(before, name) == given(after, name)
 }

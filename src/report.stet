@@ -1,7 +1,7 @@
 // The printed report.
 import unicode
 import ./advice { Advice, advise }
-import ./order { Order, lists_each_type_once, order_for }
+import ./order { Order, lists_each_type_once, order_for, type_for }
 import ./profile { Basis, Doubt, Limits, Span }
 import ./shaft { Axis, Wall }
 import ./sheet { Sheet }
@@ -63,7 +63,7 @@ fn bracket_row(rail: Rail, bracket: Bracket, limits: Limits) -> List<Text> {
   height = "{bracket.height}"
   match bracket.verdict {
     :reach(reach, basis) => {
-      kind = if rail.type_for(bracket) is some(chosen) { chosen.name[..] } else { "NO FIT" }
+      kind = if type_for(rail, bracket) is some(chosen) { chosen.name[..] } else { "NO FIT" }
       table_row(rail, height, "{reach}", kind, basis_text(basis))
     }
     :clash(clash, contradiction) => {

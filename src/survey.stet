@@ -1,7 +1,7 @@
 // What the whole survey says about a rail: a verdict for each bracket, and any clashes.
 part proofs/mirror, proofs/verdicts
 
-import ./catalog { BracketType, choose, has_type_for }
+import ./catalog { BracketType }
 import ./contradiction {
   Contradiction, exact_difference, is_borne_out, is_worst, worst_contradiction,
 }
@@ -471,47 +471,4 @@ pub proof fn a_clear_rail_reaches_its_settled_gaps(survey: Survey, rail: Rail, i
     prove is_rounded(:clear_by(reach), gap, denominator(basis))
     prove reach.units == nearest_tenth(gap, denominator(basis))
   }
-}
-
-// Returns none if the bracket has no reach, or none of the rail's types covers it.
-pub fn Rail.type_for(self, bracket: Bracket) -> read BracketType? {
-  claim (result is not none)
-    == (bracket.verdict is :reach(reach, _) and has_type_for(@types, reach.units))
-  claim if result is some(chosen) {
-    @types.has(chosen)
-      and bracket.verdict is :reach(reach, _)
-      and catalog.is_best(chosen, @types, reach.units)
-  }
-
-  :reach(reach, _) = bracket.verdict else return none
-  choose(@types, reach)
-}
-
-pub spec fn covers_every_reach(assessment: Assessment) -> Bool {
-  every bracket in assessment.brackets {
-    if bracket.verdict is :reach(reach, _) { has_type_for(assessment.rail.types, reach.units) }
-  }
-}
-
-// Whether some bracket says NO FIT, which none does on a sheet with no types.
-pub fn Assessment.has_misfit(self) -> Bool {
-  claim result == (@rail.types.size > 0 and not covers_every_reach(self))
-
-  not @rail.types.is_empty()
-    and @brackets.any(each => each.verdict is :reach(_, _) and @rail.type_for(each) is none)
-}
-
-pub spec fn differs_only_by_pin(rail: Rail, other: Rail) -> Bool {
-  other == Rail { ..rail, is_pinned: other.is_pinned }
-}
-
-// This is all that a rail's table, the summary and the exit code are made from.
-pub proof fn a_pin_changes_no_verdict(survey: Survey, rail: Rail, other: Rail) {
-  require differs_only_by_pin(rail, other)
-
-  spec before = survey.assess(rail)
-  spec after = survey.assess(other)
-  claim after.brackets == before.brackets and after.landing_clashes == before.landing_clashes
-  claim every bracket in before.brackets { other.type_for(bracket) == rail.type_for(bracket) }
-  claim after.is_ready() == before.is_ready() and after.has_misfit() == before.has_misfit()
 }

@@ -234,26 +234,6 @@ pub spec fn is_same_rail(a: Survey, b: Survey, rail: Rail, rewritten: Rail) -> B
     )
 }
 
-pub proof fn directions_change_no_type(
-  a: Survey,
-  b: Survey,
-  rail_a: Rail,
-  rail_b: Rail,
-  index: Size,
-) {
-  require is_same_shaft(a, b) and is_same_rail(a, b, rail_a, rail_b)
-  require index < rail_a.bracket_heights.size
-
-  claim rail_a.type_for(a.assess(rail_a).brackets[index])
-    == rail_b.type_for(b.assess(rail_b).brackets[index])
-
-  wall_a = a.profile_of(rail_a.wall, rail_a.plumb)
-  wall_b = b.profile_of(rail_b.wall, rail_b.plumb)
-  directions_make_no_difference(
-    a, b, wall_a, wall_b, rail_a.position, rail_b.position, rail_a.bracket_heights, index,
-  )
-}
-
 pub proof fn settled_gaps_are_equal(
   a: Survey,
   b: Survey,
