@@ -7,13 +7,14 @@
 part proofs/mirrored_advice, proofs/moving
 
 import ./catalog { BracketType, has_type_for }
-import ./fit { denominator, exact_gap, gap_at_landing, nearest_tenth }
+import ./fit { denominator, exact_gap, gap_at_landing, is_rounded, nearest_tenth }
 import ./order { covers_every_reach }
+import ./room { clearance, settled_gap, settled_gaps }
 import ./shaft { Axes, Axis, Gap, Length, Mm, Point, Wall, max_length, wall_ahead }
 import ./stretch { Stretch, cover, is_covered, is_in, is_within, uncovered }
 import ./survey {
-  Assessment, Rail, Survey, a_clear_rail_reaches_its_settled_gaps, is_same_rail, is_same_shaft,
-  settled_gap, settled_gaps_are_equal,
+  Assessment, Rail, Survey, gaps_are_equal, is_same_rail, is_same_shaft, same_readings_are_used,
+  same_walls_are_settled,
 }
 
 // It has no `furthest` if nothing ends it.
@@ -200,15 +201,15 @@ fn unfit_distances(survey: Survey, rail: Rail, toward: Wall) -> List<Stretch> {
   var ruled_out = List<Stretch>()
   if rail.wall.axis == toward.axis {
     // Gaps that are close rule out nearly the same moves, which `cover` joins if they're in order.
-    ruled_out = misfits(survey.settled_gaps(rail).sorted(), rail.types, rail.wall == toward)
+    ruled_out = misfits(settled_gaps(survey, rail).sorted(), rail.types, rail.wall == toward)
   }
 
   prove every distance: Size {
     is_covered(ruled_out, distance) == not keeps_types(survey, rail, toward, distance)
   }
 
-  ahead = survey.clearance(toward, rail.position)
-  behind = survey.clearance(toward.opposite(), rail.position)
+  ahead = clearance(survey, toward, rail.position)
+  behind = clearance(survey, toward.opposite(), rail.position)
   if ahead is some(gap) { rule_out_negative(edit ruled_out, gap, is_closing: true) }
   if behind is some(gap) { rule_out_negative(edit ruled_out, gap, is_closing: false) }
 

@@ -316,7 +316,7 @@ fn Survey.landing_clashes(self, position: Point) -> List<Clash> {
 }
 
 // Whether the wall is known at the height, and no other reading contradicts an estimate there.
-spec fn is_settled(survey: Survey, own_wall: Profile, height: Length) -> Bool {
+pub spec fn is_settled(survey: Survey, own_wall: Profile, height: Length) -> Bool {
   is_known(own_wall, survey.limits, height) and every below in own_wall.readings {
     every above in own_wall.readings {
       if are_neighbors(own_wall, below, above, height) {
@@ -390,85 +390,4 @@ pub fn Survey.assess(self, rail: Rail) -> Assessment {
 // Whether the rail is clear of the walls, and each of its brackets has a reach.
 pub fn Assessment.is_ready(self) -> Bool {
   @landing_clashes.is_empty() and @brackets.all(bracket => bracket.verdict is :reach(_, _))
-}
-
-// The least gap that any reading leaves between the position and the wall, if it has any readings.
-pub fn Survey.clearance(self, wall: Wall, position: Point) -> Gap? {
-  claim every profile in @profiles {
-    every reading in profile.readings {
-      if profile.wall == wall {
-        result is some(least) and least <= gap_at_landing(@axes, profile, position, reading)
-      }
-    }
-  }
-
-  claim if result is some(least) {
-    any profile in @profiles {
-      profile.wall == wall and any reading in profile.readings {
-        least == gap_at_landing(@axes, profile, position, reading)
-      }
-    }
-  }
-
-  @profiles
-    .filter_map(profile => {
-      if profile.wall != wall { return none }
-      profile.readings.map(reading => gap_at_landing(@axes, profile, position, reading)).min()
-    })
-    .min()
-}
-
-// The gap to the rail's own wall, to the nearest tenth, or none if a bracket at that height would
-// say MEASURE even if nothing clashed.
-pub spec fn settled_gap(survey: Survey, rail: Rail, height: Length) -> Int? {
-  own_wall = survey.profile_of(rail.wall, rail.plumb)
-  if not is_settled(survey, own_wall, height) { return none }
-  :known(basis) = own_wall.look_up(height, survey.limits) else return none
-  nearest_tenth(exact_gap(survey.axes, own_wall, rail.position, basis, height), denominator(basis))
-}
-
-// The gap to the rail's own wall at each bracket that would have a reach if nothing clashed.
-pub fn Survey.settled_gaps(self, rail: Rail) -> List<Gap> {
-  claim every height in rail.bracket_heights {
-    if settled_gap(self, rail, height) is some(tenths) {
-      any gap in result { gap.units == tenths }
-    }
-  }
-
-  claim every gap in result {
-    any height in rail.bracket_heights { settled_gap(self, rail, height) == gap.units }
-  }
-
-  own_wall = @profile_of(rail.wall, rail.plumb)
-  var finder = Finder(self, own_wall), gaps = List<Gap>()
-  for height in rail.bracket_heights {
-    :known(basis, contradiction) = finder.finding_at(height) else continue
-    proof neighbors_are_the_basis(own_wall, @limits, height, basis)
-    if contradiction is none {
-      gaps.push(nearest_gap(@axes, own_wall, rail.position, basis, height))
-    }
-  }
-
-  gaps
-}
-
-// Once nothing clashes, the brackets that have a settled gap are just those that get a reach, and
-// that gap is the reach.
-pub proof fn a_clear_rail_reaches_its_settled_gaps(survey: Survey, rail: Rail, index: Size) {
-  require index < rail.bracket_heights.size and survey.assess(rail).landing_clashes.is_empty()
-
-  spec verdict = survey.assess(rail).brackets[index].verdict
-  claim match settled_gap(survey, rail, rail.bracket_heights[index]) {
-    some(gap) => verdict is :reach(reach, _) and reach.units == gap
-    none => verdict is not :reach(_, _)
-  }
-
-  height = rail.bracket_heights[index]
-  own_wall = survey.profile_of(rail.wall, rail.plumb)
-  if verdict is :reach(reach, basis) {
-    prove own_wall.look_up(height, survey.limits) == :known(basis)
-    gap = exact_gap(survey.axes, own_wall, rail.position, basis, height)
-    prove is_rounded(:clear_by(reach), gap, denominator(basis))
-    prove reach.units == nearest_tenth(gap, denominator(basis))
-  }
 }

@@ -62,7 +62,7 @@ spec fn is_same_basis(axes: Axes, other: Axes, axis: Axis, basis: Basis, rewritt
   }
 }
 
-proof fn same_readings_are_used(
+pub proof fn same_readings_are_used(
   a: Axes,
   b: Axes,
   wall_a: Profile,
@@ -82,7 +82,7 @@ proof fn same_readings_are_used(
     == wall_b.readings.partition_point(reading => reading.height < height)
 }
 
-proof fn gaps_are_equal(
+pub proof fn gaps_are_equal(
   a: Axes,
   b: Axes,
   wall_a: Profile,
@@ -234,29 +234,22 @@ pub spec fn is_same_rail(a: Survey, b: Survey, rail: Rail, rewritten: Rail) -> B
     )
 }
 
-pub proof fn settled_gaps_are_equal(
+pub proof fn same_walls_are_settled(
   a: Survey,
   b: Survey,
-  rail_a: Rail,
-  rail_b: Rail,
+  wall_a: Profile,
+  wall_b: Profile,
   height: Length,
 ) {
-  require is_same_shaft(a, b) and is_same_rail(a, b, rail_a, rail_b)
+  require is_same_shaft(a, b) and is_same_wall(a.axes, b.axes, wall_a, wall_b)
 
-  claim settled_gap(a, rail_a, height) == settled_gap(b, rail_b, height)
+  claim is_settled(a, wall_a, height) == is_settled(b, wall_b, height)
 
-  wall_a = a.profile_of(rail_a.wall, rail_a.plumb)
-  wall_b = b.profile_of(rail_b.wall, rail_b.plumb)
   same_readings_are_used(a.axes, b.axes, wall_a, wall_b, a.limits, height)
+  same_brackets_are_contradicted(a, b, wall_a, wall_b, height)
   if wall_a.look_up(height, a.limits) is :known(basis_a)
       and wall_b.look_up(height, b.limits) is :known(basis_b) {
-    gaps_are_equal(
-      a.axes, b.axes, wall_a, wall_b, rail_a.position, rail_b.position, basis_a, basis_b, height,
-    )
     neighbors_are_the_basis(wall_a, a.limits, height, basis_a)
     neighbors_are_the_basis(wall_b, b.limits, height, basis_b)
-    if basis_a is :estimated(span_a) and basis_b is :estimated(span_b) {
-      same_estimates_are_borne_out(a, b, wall_a, wall_b, span_a, span_b)
-    }
   }
 }

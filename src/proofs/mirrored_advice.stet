@@ -1,6 +1,23 @@
 // Proves that the advice is the same whichever way a sheet calls positive.
 part of advice
 
+proof fn settled_gaps_are_equal(a: Survey, b: Survey, rail_a: Rail, rail_b: Rail, height: Length) {
+  require is_same_shaft(a, b) and is_same_rail(a, b, rail_a, rail_b)
+
+  claim settled_gap(a, rail_a, height) == settled_gap(b, rail_b, height)
+
+  wall_a = a.profile_of(rail_a.wall, rail_a.plumb)
+  wall_b = b.profile_of(rail_b.wall, rail_b.plumb)
+  same_walls_are_settled(a, b, wall_a, wall_b, height)
+  same_readings_are_used(a.axes, b.axes, wall_a, wall_b, a.limits, height)
+  if wall_a.look_up(height, a.limits) is :known(basis_a)
+      and wall_b.look_up(height, b.limits) is :known(basis_b) {
+    gaps_are_equal(
+      a.axes, b.axes, wall_a, wall_b, rail_a.position, rail_b.position, basis_a, basis_b, height,
+    )
+  }
+}
+
 proof fn a_rail_fits_alike(
   a: Survey,
   b: Survey,

@@ -76,6 +76,27 @@ proof fn a_move_is_judged_where_it_ends(
   }
 }
 
+// Once nothing clashes, the brackets that have a settled gap are just those that get a reach, and
+// that gap is the reach.
+pub proof fn a_clear_rail_reaches_its_settled_gaps(survey: Survey, rail: Rail, index: Size) {
+  require index < rail.bracket_heights.size and survey.assess(rail).landing_clashes.is_empty()
+
+  spec verdict = survey.assess(rail).brackets[index].verdict
+  claim match settled_gap(survey, rail, rail.bracket_heights[index]) {
+    some(gap) => verdict is :reach(reach, _) and reach.units == gap
+    none => verdict is not :reach(_, _)
+  }
+
+  height = rail.bracket_heights[index]
+  own_wall = survey.profile_of(rail.wall, rail.plumb)
+  if verdict is :reach(reach, basis) {
+    prove own_wall.look_up(height, survey.limits) == :known(basis)
+    gap = exact_gap(survey.axes, own_wall, rail.position, basis, height)
+    prove is_rounded(:clear_by(reach), gap, denominator(basis))
+    prove reach.units == nearest_tenth(gap, denominator(basis))
+  }
+}
+
 spec fn has_no_clash_or_misfit(assessment: Assessment) -> Bool {
   assessment.landing_clashes.is_empty()
     and assessment.brackets.all(bracket => bracket.verdict is not :clash(_, _))
