@@ -7,14 +7,14 @@
 part proofs/mirrored_advice, proofs/moving
 
 import ./catalog { BracketType, has_type_for }
-import ./fit { denominator, exact_gap, gap_at_landing, is_rounded, nearest_tenth }
+import ./gap { denominator, exact_gap, gap_at_landing, is_rounded, nearest_tenth }
 import ./order { covers_every_reach }
 import ./room { clearance, settled_gap, settled_gaps }
 import ./shaft { Axes, Axis, Gap, Length, Mm, Point, Wall, max_length, wall_ahead }
 import ./stretch { Stretch, cover, is_covered, is_in, is_within, uncovered }
 import ./survey {
-  Assessment, Rail, Survey, gaps_are_equal, is_same_rail, is_same_shaft, same_readings_are_used,
-  same_walls_are_settled,
+  Assessment, Rail, Survey, gaps_are_equal, is_mirrored_rail, is_mirrored_shaft,
+  same_readings_are_used, same_walls_are_settled,
 }
 
 // It has no `furthest` if nothing ends it.
@@ -150,7 +150,7 @@ fn missing_reaches(types: [BracketType]) -> List<Stretch> {
 }
 
 // The distances that would leave one of a rail's gaps to its own wall with no type.
-fn misfits(gaps: [Gap], types: [BracketType], is_closing: Bool) -> List<Stretch> {
+fn distances_with_no_type(gaps: [Gap], types: [BracketType], is_closing: Bool) -> List<Stretch> {
   claim every distance: Size {
     is_covered(result, distance) == any gap in gaps {
       not has_type_for(types, moved(gap.units, is_closing, distance))
@@ -201,7 +201,8 @@ fn unfit_distances(survey: Survey, rail: Rail, toward: Wall) -> List<Stretch> {
   var ruled_out = List<Stretch>()
   if rail.wall.axis == toward.axis {
     // Gaps that are close rule out nearly the same moves, which `cover` joins if they're in order.
-    ruled_out = misfits(settled_gaps(survey, rail).sorted(), rail.types, rail.wall == toward)
+    ruled_out =
+      distances_with_no_type(settled_gaps(survey, rail).sorted(), rail.types, rail.wall == toward)
   }
 
   prove every distance: Size {

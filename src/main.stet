@@ -10,7 +10,7 @@ import ./invisible { is_invisible, spell_out_invisible }
 import ./order { covers_every_reach, has_misfit }
 import ./report
 import ./sheet { read_sheet }
-import ./survey { can_go_in }
+import ./survey { is_clear_and_settled }
 import ./syntax { Refusal }
 
 const exit_ready: u8 = 0
@@ -46,7 +46,7 @@ fn main() -> u8 {
   claim if read_sheet failed _ { result == 2 }
   claim if io.with_stdout failed _ { result == 3 }
   claim not (io.with_stdout returned _) or any read_sheet(_) returned accepted {
-    all_go_in = accepted.rails.all(rail => can_go_in(accepted.survey, rail))
+    all_go_in = accepted.rails.all(rail => is_clear_and_settled(accepted.survey, rail))
     all_have_types = accepted.types.is_empty()
       or accepted.rails.all(rail => covers_every_reach(accepted.survey.assess(rail)))
     result == if all_go_in and all_have_types { 0 } else { 1 }
@@ -92,7 +92,9 @@ fn main() -> u8 {
     return exit_output_lost
   }
 
-  if assessments.all(assessment => assessment.is_ready() and not has_misfit(assessment)) {
+  if assessments.all(
+    assessment => assessment.is_clear_with_all_reaches() and not has_misfit(assessment)
+  ) {
     exit_ready
   } else {
     exit_needs_attention

@@ -3,7 +3,8 @@ part proofs/mirrored_types, proofs/pins
 
 import ./catalog { BracketType, choose, has_type_for }
 import ./survey {
-  Assessment, Bracket, Rail, Survey, directions_make_no_difference, is_same_rail, is_same_shaft,
+  Assessment, Bracket, Rail, Survey, directions_make_no_difference, is_mirrored_rail,
+  is_mirrored_shaft,
 }
 
 pub data OrderLine { name: Text, count: Int }

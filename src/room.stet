@@ -1,5 +1,5 @@
 // How much room a rail has where it stands, which is what the advice starts from.
-import ./fit { denominator, exact_gap, gap_at_landing, nearest_gap, nearest_tenth }
+import ./gap { denominator, exact_gap, gap_at_landing, nearest_gap, nearest_tenth }
 import ./profile { neighbors_are_the_basis }
 import ./shaft { Gap, Length, Point, Wall }
 import ./survey { Finder, Rail, Survey, is_settled }

@@ -7,7 +7,7 @@ import ./checks {
 import ./draft { Draft, Landing, RailPlan, gather }
 import ./profile { Limits, Plumb, Profile, Reading }
 import ./shaft { Wall, wall_ahead }
-import ./survey { Rail, Survey, can_go_in }
+import ./survey { Rail, Survey, is_clear_and_settled }
 import ./syntax { Numbered, Refusal, WallReading }
 
 pub data Sheet { survey: Survey, rails: List<Rail>, types: List<BracketType> }
@@ -177,7 +177,7 @@ fn allowed_types(draft: Draft, plan: RailPlan) -> List<BracketType> {
     .filter(each => names.is_empty() or names.any(name => name.value == each.name))
 }
 
-spec fn is_same_rail(draft: Draft, plan: RailPlan, rail: Rail) -> Bool {
+spec fn is_as_written(draft: Draft, plan: RailPlan, rail: Rail) -> Bool {
   rail.name == plan.heading.name
     and rail.position == plan.heading.position
     and rail.wall == plan.heading.wall
@@ -193,7 +193,7 @@ spec fn is_same_rail(draft: Draft, plan: RailPlan, rail: Rail) -> Bool {
 
 fn rail_of(draft: Draft, plan: RailPlan) -> Rail {
   proved require draft.plumbs.any(plumb => plumb.value.name == plan.heading.plumb)
-  claim is_same_rail(draft, plan, result)
+  claim is_as_written(draft, plan, result)
   claim if plan.type_names.all(name => draft.types.any(each => each.value.name == name.value)) {
     result.types.is_empty() == draft.types.is_empty()
   }
@@ -235,7 +235,7 @@ spec fn is_faithful(draft: Draft, sheet: Sheet) -> Bool {
     and has_same_readings(draft, sheet.survey.profiles)
     and sheet.types == draft.types.map(each => each.value)
     and sheet.rails.size == draft.rails.size
-    and every i, plan in draft.rails { is_same_rail(draft, plan.value, sheet.rails[i]) }
+    and every i, plan in draft.rails { is_as_written(draft, plan.value, sheet.rails[i]) }
 }
 
 fn validate(draft: Draft) -> Sheet {
@@ -297,7 +297,7 @@ spec fn has_no_doubled_bracket(rails: [Rail]) -> Bool {
 }
 
 proof fn sorting_adds_no_bracket(draft: Draft, plan: RailPlan, rail: Rail) {
-  require is_same_rail(draft, plan, rail) and plan.bracket_heights.all_distinct(each => each.value)
+  require is_as_written(draft, plan, rail) and plan.bracket_heights.all_distinct(each => each.value)
 
   claim rail.bracket_heights.all_distinct(height => height)
   claim every height in rail.bracket_heights {
@@ -366,7 +366,7 @@ pub proof fn a_passed_rail_is_within_every_wall(
   written: Numbered<WallReading>,
 ) {
   require is_acceptable(draft) and is_faithful(draft, sheet)
-  require index < draft.rails.size and can_go_in(sheet.survey, sheet.rails[index])
+  require index < draft.rails.size and is_clear_and_settled(sheet.survey, sheet.rails[index])
   require draft.landings.has(landing) and landing.value.readings.has(written)
   require draft.plumbs.has(plumb) and plumb.value.name == written.value.plumb
 

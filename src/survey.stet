@@ -5,8 +5,8 @@ import ./catalog { BracketType }
 import ./contradiction {
   Contradiction, exact_difference, is_borne_out, is_worst, worst_contradiction,
 }
-import ./fit {
-  clear_between, denominator, exact_gap, fit_at, gap_at_landing, is_rounded, nearest_gap,
+import ./gap {
+  clear_between, denominator, exact_gap, rounded_gap_at, gap_at_landing, is_rounded, nearest_gap,
   nearest_tenth,
 }
 import ./profile {
@@ -165,7 +165,7 @@ fn Survey.first_clash(self, position: Point, height: Length) -> Clash? {
 
   for profile in @profiles {
     :known(basis) = profile.look_up(height, @limits) else continue
-    if fit_at(@axes, profile, position, basis, height) is :inside_by(depth) {
+    if rounded_gap_at(@axes, profile, position, basis, height) is :inside_by(depth) {
       return Clash { wall: profile.wall, plumb: profile.plumb.name, basis, depth }
     }
   }
@@ -219,7 +219,7 @@ fn Survey.verdict(
 
   match take finding {
     :unknown(doubt) => :measure(:unknown(doubt))
-    :known(basis, contradiction) => match fit_at(@axes, own_wall, position, basis, height) {
+    :known(basis, contradiction) => match rounded_gap_at(@axes, own_wall, position, basis, height) {
       :inside_by(depth) => {
         clash = Clash { wall: own_wall.wall, plumb: own_wall.plumb.name, basis, depth }
         :clash(clash, contradiction)
@@ -327,7 +327,7 @@ pub spec fn is_settled(survey: Survey, own_wall: Profile, height: Length) -> Boo
 }
 
 // Whether no reading puts the rail inside a wall, and its own wall is settled at every bracket.
-pub spec fn can_go_in(survey: Survey, rail: Rail) -> Bool {
+pub spec fn is_clear_and_settled(survey: Survey, rail: Rail) -> Bool {
   clears_every_reading(survey, rail.position) and every height in rail.bracket_heights {
     is_settled(survey, survey.profile_of(rail.wall, rail.plumb), height)
   }
@@ -373,7 +373,7 @@ pub fn Survey.assess(self, rail: Rail) -> Assessment {
     every bracket in result.brackets { bracket.verdict is not :clash(_, _) }
   }
 
-  claim result.is_ready() == can_go_in(self, rail)
+  claim result.is_clear_with_all_reaches() == is_clear_and_settled(self, rail)
 
   own_wall = @profile_of(rail.wall, rail.plumb)
   brackets = @brackets(own_wall, rail.position, rail.bracket_heights)
@@ -388,6 +388,6 @@ pub fn Survey.assess(self, rail: Rail) -> Assessment {
 }
 
 // Whether the rail is clear of the walls, and each of its brackets has a reach.
-pub fn Assessment.is_ready(self) -> Bool {
+pub fn Assessment.is_clear_with_all_reaches(self) -> Bool {
   @landing_clashes.is_empty() and @brackets.all(bracket => bracket.verdict is :reach(_, _))
 }

@@ -72,9 +72,9 @@ fn rail_at(x: Length, bracket_heights: [Length]) -> Rail {
   }
 }
 
-test "a rail is ready only if every bracket has a reach" {
-  expect survey_with([]).assess(rail_at(480, [0, 1500, 3000])).is_ready()
-  expect not survey_with([]).assess(rail_at(480, [0, 1500, 3001])).is_ready()
+test "one bracket to measure leaves a rail without all its reaches" {
+  expect survey_with([]).assess(rail_at(480, [0, 1500, 3000])).is_clear_with_all_reaches()
+  expect not survey_with([]).assess(rail_at(480, [0, 1500, 3001])).is_clear_with_all_reaches()
 }
 
 test "a clash at a landing is found though no bracket is there" {
@@ -82,5 +82,5 @@ test "a clash at a landing is found though no bracket is there" {
   basis = Basis.measured(span(500, 480).above)
   expect assessment.brackets[0].verdict is :reach(9.9, _)
   expect assessment.landing_clashes == [Clash { wall: :right, plumb: "A", basis, depth: 0.1 }]
-  expect not assessment.is_ready()
+  expect not assessment.is_clear_with_all_reaches()
 }

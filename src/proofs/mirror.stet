@@ -1,8 +1,17 @@
 // Proves that it makes no difference which way a sheet calls positive.
+//
+// Two values are "mirrored" if they mean the same on two sheets, which may have either axis
+// reversed, or both, or neither.
 part of survey
 
 // Whether two sheets' numbers on an axis mean the same, given which way each calls positive.
-spec fn is_same_step(axes: Axes, other: Axes, axis: Axis, step: Length, rewritten: Length) -> Bool {
+spec fn is_mirrored_step(
+  axes: Axes,
+  other: Axes,
+  axis: Axis,
+  step: Length,
+  rewritten: Length,
+) -> Bool {
   is_reversed = match axis {
     :x => axes.x != other.x
     :y => axes.y != other.y
@@ -11,12 +20,12 @@ spec fn is_same_step(axes: Axes, other: Axes, axis: Axis, step: Length, rewritte
   rewritten == if is_reversed { -step } else { step }
 }
 
-spec fn is_same_point(axes: Axes, other: Axes, point: Point, rewritten: Point) -> Bool {
-  is_same_step(axes, other, :x, point.x, rewritten.x)
-    and is_same_step(axes, other, :y, point.y, rewritten.y)
+spec fn is_mirrored_point(axes: Axes, other: Axes, point: Point, rewritten: Point) -> Bool {
+  is_mirrored_step(axes, other, :x, point.x, rewritten.x)
+    and is_mirrored_step(axes, other, :y, point.y, rewritten.y)
 }
 
-spec fn is_same_reading(
+spec fn is_mirrored_reading(
   axes: Axes,
   other: Axes,
   axis: Axis,
@@ -24,23 +33,23 @@ spec fn is_same_reading(
   rewritten: Reading,
 ) -> Bool {
   rewritten.height == reading.height
-    and is_same_step(axes, other, axis, reading.offset, rewritten.offset)
+    and is_mirrored_step(axes, other, axis, reading.offset, rewritten.offset)
 }
 
-spec fn is_same_wall(axes: Axes, other: Axes, profile: Profile, rewritten: Profile) -> Bool {
+spec fn is_mirrored_wall(axes: Axes, other: Axes, profile: Profile, rewritten: Profile) -> Bool {
   rewritten.wall == profile.wall
-    and is_same_point(axes, other, profile.plumb.position, rewritten.plumb.position)
+    and is_mirrored_point(axes, other, profile.plumb.position, rewritten.plumb.position)
     and rewritten.readings.size == profile.readings.size
     and every i, reading in profile.readings {
-      is_same_reading(axes, other, profile.wall.axis, reading, rewritten.readings[i])
+      is_mirrored_reading(axes, other, profile.wall.axis, reading, rewritten.readings[i])
     }
 }
 
-pub spec fn is_same_shaft(survey: Survey, rewritten: Survey) -> Bool {
+pub spec fn is_mirrored_shaft(survey: Survey, rewritten: Survey) -> Bool {
   rewritten.limits == survey.limits
     and rewritten.profiles.size == survey.profiles.size
     and every i, profile in survey.profiles {
-      is_same_wall(survey.axes, rewritten.axes, profile, rewritten.profiles[i])
+      is_mirrored_wall(survey.axes, rewritten.axes, profile, rewritten.profiles[i])
     }
 }
 
@@ -52,13 +61,19 @@ spec fn are_alike(verdict: Verdict, other: Verdict) -> Bool {
   }
 }
 
-spec fn is_same_basis(axes: Axes, other: Axes, axis: Axis, basis: Basis, rewritten: Basis) -> Bool {
+spec fn is_mirrored_basis(
+  axes: Axes,
+  other: Axes,
+  axis: Axis,
+  basis: Basis,
+  rewritten: Basis,
+) -> Bool {
   match basis {
     :measured(reading) =>
-      rewritten is :measured(same) and is_same_reading(axes, other, axis, reading, same)
+      rewritten is :measured(same) and is_mirrored_reading(axes, other, axis, reading, same)
     :estimated(span) => rewritten is :estimated(same)
-      and is_same_reading(axes, other, axis, span.below, same.below)
-      and is_same_reading(axes, other, axis, span.above, same.above)
+      and is_mirrored_reading(axes, other, axis, span.below, same.below)
+      and is_mirrored_reading(axes, other, axis, span.above, same.above)
   }
 }
 
@@ -70,11 +85,11 @@ pub proof fn same_readings_are_used(
   limits: Limits,
   height: Length,
 ) {
-  require is_same_wall(a, b, wall_a, wall_b)
+  require is_mirrored_wall(a, b, wall_a, wall_b)
 
   claim match wall_a.look_up(height, limits) {
     :known(basis) => wall_b.look_up(height, limits) is :known(same)
-      and is_same_basis(a, b, wall_a.wall.axis, basis, same)
+      and is_mirrored_basis(a, b, wall_a.wall.axis, basis, same)
     :unknown(_) => wall_b.look_up(height, limits) is :unknown(_)
   }
 
@@ -93,8 +108,8 @@ pub proof fn gaps_are_equal(
   basis_b: Basis,
   height: Length,
 ) {
-  require is_same_wall(a, b, wall_a, wall_b) and is_same_point(a, b, position_a, position_b)
-  require is_same_basis(a, b, wall_a.wall.axis, basis_a, basis_b)
+  require is_mirrored_wall(a, b, wall_a, wall_b) and is_mirrored_point(a, b, position_a, position_b)
+  require is_mirrored_basis(a, b, wall_a.wall.axis, basis_a, basis_b)
 
   claim denominator(basis_a) == denominator(basis_b)
   claim exact_gap(a, wall_a, position_a, basis_a, height)
@@ -110,14 +125,14 @@ proof fn one_wall_gives_the_same_gap(
   position_b: Point,
   height: Length,
 ) {
-  require a.limits == b.limits and is_same_wall(a.axes, b.axes, wall_a, wall_b)
-  require is_same_point(a.axes, b.axes, position_a, position_b)
+  require a.limits == b.limits and is_mirrored_wall(a.axes, b.axes, wall_a, wall_b)
+  require is_mirrored_point(a.axes, b.axes, position_a, position_b)
 
   claim is_inside(a, wall_a, position_a, height) == is_inside(b, wall_b, position_b, height)
   claim match wall_a.look_up(height, a.limits) {
     :known(basis) => wall_b.look_up(height, b.limits) is :known(same)
-      and fit_at(a.axes, wall_a, position_a, basis, height)
-        == fit_at(b.axes, wall_b, position_b, same, height)
+      and rounded_gap_at(a.axes, wall_a, position_a, basis, height)
+        == rounded_gap_at(b.axes, wall_b, position_b, same, height)
     :unknown(_) => wall_b.look_up(height, b.limits) is :unknown(_)
   }
 
@@ -135,7 +150,7 @@ proof fn same_walls_are_cleared(
   position_b: Point,
   height: Length,
 ) {
-  require is_same_shaft(a, b) and is_same_point(a.axes, b.axes, position_a, position_b)
+  require is_mirrored_shaft(a, b) and is_mirrored_point(a.axes, b.axes, position_a, position_b)
 
   claim clears_every_wall(a, position_a, height) == clears_every_wall(b, position_b, height)
 
@@ -154,8 +169,14 @@ proof fn same_estimates_are_borne_out(
   span_a: Span,
   span_b: Span,
 ) {
-  require is_same_shaft(a, b) and is_same_wall(a.axes, b.axes, wall_a, wall_b)
-  require is_same_basis(a.axes, b.axes, wall_a.wall.axis, :estimated(span_a), :estimated(span_b))
+  require is_mirrored_shaft(a, b) and is_mirrored_wall(a.axes, b.axes, wall_a, wall_b)
+  require is_mirrored_basis(
+    a.axes,
+    b.axes,
+    wall_a.wall.axis,
+    :estimated(span_a),
+    :estimated(span_b),
+  )
 
   claim is_borne_out(a.profiles, wall_a, span_a.below, span_a.above, a.limits.shift)
     == is_borne_out(b.profiles, wall_b, span_b.below, span_b.above, b.limits.shift)
@@ -182,7 +203,7 @@ proof fn same_brackets_are_contradicted(
   wall_b: Profile,
   height: Length,
 ) {
-  require is_same_shaft(a, b) and is_same_wall(a.axes, b.axes, wall_a, wall_b)
+  require is_mirrored_shaft(a, b) and is_mirrored_wall(a.axes, b.axes, wall_a, wall_b)
 
   claim if wall_a.look_up(height, a.limits) is :known(basis_a)
       and wall_b.look_up(height, b.limits) is :known(basis_b) {
@@ -206,8 +227,8 @@ pub proof fn directions_make_no_difference(
   heights: [Length],
   index: Size,
 ) {
-  require is_same_shaft(a, b) and is_same_wall(a.axes, b.axes, wall_a, wall_b)
-  require is_same_point(a.axes, b.axes, position_a, position_b) and index < heights.size
+  require is_mirrored_shaft(a, b) and is_mirrored_wall(a.axes, b.axes, wall_a, wall_b)
+  require is_mirrored_point(a.axes, b.axes, position_a, position_b) and index < heights.size
 
   claim are_alike(
     a.brackets(wall_a, position_a, heights)[index].verdict,
@@ -220,13 +241,13 @@ pub proof fn directions_make_no_difference(
   same_brackets_are_contradicted(a, b, wall_a, wall_b, height)
 }
 
-pub spec fn is_same_rail(a: Survey, b: Survey, rail: Rail, rewritten: Rail) -> Bool {
+pub spec fn is_mirrored_rail(a: Survey, b: Survey, rail: Rail, rewritten: Rail) -> Bool {
   rewritten.wall == rail.wall
     and rewritten.bracket_heights == rail.bracket_heights
     and rewritten.types == rail.types
     and rewritten.is_pinned == rail.is_pinned
-    and is_same_point(a.axes, b.axes, rail.position, rewritten.position)
-    and is_same_wall(
+    and is_mirrored_point(a.axes, b.axes, rail.position, rewritten.position)
+    and is_mirrored_wall(
       a.axes,
       b.axes,
       a.profile_of(rail.wall, rail.plumb),
@@ -241,7 +262,7 @@ pub proof fn same_walls_are_settled(
   wall_b: Profile,
   height: Length,
 ) {
-  require is_same_shaft(a, b) and is_same_wall(a.axes, b.axes, wall_a, wall_b)
+  require is_mirrored_shaft(a, b) and is_mirrored_wall(a.axes, b.axes, wall_a, wall_b)
 
   claim is_settled(a, wall_a, height) == is_settled(b, wall_b, height)
 

@@ -2,7 +2,7 @@
 part of advice
 
 proof fn settled_gaps_are_equal(a: Survey, b: Survey, rail_a: Rail, rail_b: Rail, height: Length) {
-  require is_same_shaft(a, b) and is_same_rail(a, b, rail_a, rail_b)
+  require is_mirrored_shaft(a, b) and is_mirrored_rail(a, b, rail_a, rail_b)
 
   claim settled_gap(a, rail_a, height) == settled_gap(b, rail_b, height)
 
@@ -26,7 +26,7 @@ proof fn a_rail_fits_alike(
   toward: Wall,
   distance: Size,
 ) {
-  require is_same_shaft(a, b) and is_same_rail(a, b, rail_a, rail_b)
+  require is_mirrored_shaft(a, b) and is_mirrored_rail(a, b, rail_a, rail_b)
 
   claim rail_fits(a, rail_a, toward, distance) == rail_fits(b, rail_b, toward, distance)
 
@@ -44,8 +44,9 @@ proof fn a_rail_fits_alike(
   }
 }
 
-spec fn are_same_rails(a: Survey, b: Survey, rails_a: [Rail], rails_b: [Rail]) -> Bool {
-  rails_a.size == rails_b.size and every i, rail in rails_a { is_same_rail(a, b, rail, rails_b[i]) }
+spec fn are_mirrored_rails(a: Survey, b: Survey, rails_a: [Rail], rails_b: [Rail]) -> Bool {
+  rails_a.size == rails_b.size
+    and every i, rail in rails_a { is_mirrored_rail(a, b, rail, rails_b[i]) }
 }
 
 proof fn all_rails_fit_alike(
@@ -56,7 +57,7 @@ proof fn all_rails_fit_alike(
   toward: Wall,
   distance: Size,
 ) {
-  require is_same_shaft(a, b) and are_same_rails(a, b, rails_a, rails_b)
+  require is_mirrored_shaft(a, b) and are_mirrored_rails(a, b, rails_a, rails_b)
 
   claim fits(a, rails_a, toward, distance) == fits(b, rails_b, toward, distance)
 
@@ -75,7 +76,7 @@ proof fn first_moves_are_equal(
   rails_b: [Rail],
   toward: Wall,
 ) {
-  require is_same_shaft(a, b) and are_same_rails(a, b, rails_a, rails_b)
+  require is_mirrored_shaft(a, b) and are_mirrored_rails(a, b, rails_a, rails_b)
 
   claim first_move(a, rails_a, toward) == first_move(b, rails_b, toward)
 
@@ -102,7 +103,7 @@ pub proof fn directions_change_no_advice(
   rails_b: [Rail],
   axis: Axis,
 ) {
-  require is_same_shaft(a, b) and are_same_rails(a, b, rails_a, rails_b)
+  require is_mirrored_shaft(a, b) and are_mirrored_rails(a, b, rails_a, rails_b)
 
   claim advise(a, rails_a, axis) == advise(b, rails_b, axis)
 

@@ -8,7 +8,7 @@ pub proof fn directions_change_no_type(
   rail_b: Rail,
   index: Size,
 ) {
-  require is_same_shaft(a, b) and is_same_rail(a, b, rail_a, rail_b)
+  require is_mirrored_shaft(a, b) and is_mirrored_rail(a, b, rail_a, rail_b)
   require index < rail_a.bracket_heights.size
 
   claim type_for(rail_a, a.assess(rail_a).brackets[index])

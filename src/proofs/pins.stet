@@ -13,7 +13,8 @@ pub proof fn a_pin_changes_no_verdict(survey: Survey, rail: Rail, other: Rail) {
   spec after = survey.assess(other)
   claim after.brackets == before.brackets and after.landing_clashes == before.landing_clashes
   claim every bracket in before.brackets { type_for(other, bracket) == type_for(rail, bracket) }
-  claim after.is_ready() == before.is_ready() and has_misfit(after) == has_misfit(before)
+  claim after.is_clear_with_all_reaches() == before.is_clear_with_all_reaches()
+    and has_misfit(after) == has_misfit(before)
 }
 
 // The order has just these counts, of each type and of the brackets that are left out.

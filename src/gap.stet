@@ -2,7 +2,7 @@
 import ./profile { Basis, Profile, Reading, Span }
 import ./shaft { Axes, Gap, Length, Mm, Point, max_gap, max_length, wall_ahead }
 
-pub type Fit = clear_by(Mm) | inside_by(Mm)
+pub type RoundedGap = clear_by(Mm) | inside_by(Mm)
 
 // The claims describe the exact gap from rail to wall as a fraction, `exact_gap / denominator`, in
 // tenths of a millimeter. It's negative if the rail is inside the wall.
@@ -38,8 +38,8 @@ pub spec fn exact_gap(
 
 // A clearance is rounded to the nearest tenth, with a tie going up. A depth is always rounded up,
 // so that no clash is shown as 0.0.
-pub spec fn is_rounded(fit: Fit, gap: Int, divisor: Int) -> Bool {
-  match fit {
+pub spec fn is_rounded(rounded: RoundedGap, gap: Int, divisor: Int) -> Bool {
+  match rounded {
     :clear_by(reach) => gap >= 0 and -divisor < 2 * (reach.units * divisor - gap) <= divisor
     :inside_by(depth) => gap < 0 and (depth.units - 1) * divisor < -gap <= depth.units * divisor
   }
@@ -59,7 +59,7 @@ const max_spacing = 2 * max_length.units
 const max_weighted_gap = 2 * max_gap.units * max_spacing
 
 // The side of the wall is decided before rounding, which could hide a small clash.
-fn round_gap(gap: Int, divisor: Int) -> Fit {
+fn round_gap(gap: Int, divisor: Int) -> RoundedGap {
   require 0 < divisor <= max_spacing and -max_weighted_gap <= gap <= max_weighted_gap
   claim is_rounded(result, gap, divisor)
 
@@ -93,7 +93,13 @@ fn gap_fraction(
   }
 }
 
-pub fn fit_at(axes: Axes, profile: Profile, rail: Point, basis: Basis, height: Length) -> Fit {
+pub fn rounded_gap_at(
+  axes: Axes,
+  profile: Profile,
+  rail: Point,
+  basis: Basis,
+  height: Length,
+) -> RoundedGap {
   claim is_rounded(result, exact_gap(axes, profile, rail, basis, height), denominator(basis))
 
   (gap, divisor) = gap_fraction(axes, profile, rail, basis, height)
@@ -143,7 +149,7 @@ pub proof fn an_estimate_never_overshoots(
 
   spec below = gap_at_landing(axes, profile, rail, span.below)
   spec above = gap_at_landing(axes, profile, rail, span.above)
-  claim match fit_at(axes, profile, rail, :estimated(span), height) {
+  claim match rounded_gap_at(axes, profile, rail, :estimated(span), height) {
     :clear_by(reach) => reach >= 0 and min(below, above) <= reach <= max(below, above)
     :inside_by(depth) => depth > 0 and min(below, above) <= -depth
   }
