@@ -252,11 +252,11 @@ fn first_move(survey: Survey, rails: [Rail], toward: Wall) -> Move? {
 pub fn advise(survey: Survey, rails: [Rail], axis: Axis) -> Advice {
   claim is_correct(result, survey, rails, axis)
 
-  favored = if axis == :x { Wall.right } else { Wall.back }
+  (opposite, favored) = axis.walls()
   first = first_move(survey, rails, favored)
   if first is some(move) and move.shortest == 0 { return :stay }
 
-  match (first, first_move(survey, rails, favored.opposite())) {
+  match (first, first_move(survey, rails, opposite)) {
     (some(move), some(other)) => :move(if other.shortest < move.shortest { other } else { move })
     (some(move), none) | (none, some(move)) => :move(move)
     (none, none) => :no_move_fits

@@ -58,6 +58,13 @@ pub fn gap_at_landing(axes: Axes, profile: Profile, rail: Point, reading: Readin
 const max_spacing = 2 * max_length.units
 const max_weighted_gap = 2 * max_gap.units * max_spacing
 
+// A tie goes up, even below zero.
+fn round_to_tenth(gap: Int, divisor: Int) -> Mm {
+  require 0 < divisor <= max_spacing and -max_weighted_gap <= gap <= max_weighted_gap
+
+  Mm.units((2 * gap + divisor).floor_div(2 * divisor))
+}
+
 // The side of the wall is decided before rounding, which could hide a small clash.
 fn round_gap(gap: Int, divisor: Int) -> RoundedGap {
   require 0 < divisor <= max_spacing and -max_weighted_gap <= gap <= max_weighted_gap
@@ -66,7 +73,7 @@ fn round_gap(gap: Int, divisor: Int) -> RoundedGap {
   if gap < 0 {
     :inside_by(Mm.units((-gap).ceil_div(divisor)))
   } else {
-    :clear_by(Mm.units((2 * gap + divisor) / (2 * divisor)))
+    :clear_by(round_to_tenth(gap, divisor))
   }
 }
 
@@ -134,7 +141,7 @@ pub fn nearest_gap(axes: Axes, profile: Profile, rail: Point, basis: Basis, heig
     == nearest_tenth(exact_gap(axes, profile, rail, basis, height), denominator(basis))
 
   (gap, divisor) = gap_fraction(axes, profile, rail, basis, height)
-  Mm.units((2 * gap + divisor).floor_div(2 * divisor))
+  round_to_tenth(gap, divisor)
 }
 
 // An estimated reach is never shorter or longer than both of the measured ones around it.

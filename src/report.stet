@@ -135,8 +135,8 @@ fn advice_text(advice: Advice, axis: Axis, rails: [Rail]) -> Text {
       "Move {moving} rails toward the {move.toward} by {move.shortest} {ending}.\n"
     }
     :no_move_fits => {
-      walls = if axis == :x { "left or right" } else { "front or back" }
-      "No move toward the {walls} makes all the rails fit.\n"
+      (one, other) = axis.walls()
+      "No move toward the {one} or {other} makes all the rails fit.\n"
     }
   }
 }

@@ -33,6 +33,13 @@ pub fn Wall.opposite(self) -> Wall {
   }
 }
 
+pub fn Axis.walls(self) -> (Wall, Wall) {
+  match self {
+    :x => (:left, :right)
+    :y => (:front, :back)
+  }
+}
+
 pub data Point { x: Length, y: Length }
 
 pub fn Point.along(self, axis: Axis) -> Length {
