@@ -46,10 +46,10 @@ fn main() -> u8 {
   claim if read_sheet failed _ { result == 2 }
   claim if io.with_stdout failed _ { result == 3 }
   claim not (io.with_stdout returned _) or any read_sheet(_) returned accepted {
-    all_go_in = accepted.rails.all(rail => is_clear_and_settled(accepted.survey, rail))
+    all_are_settled = accepted.rails.all(rail => is_clear_and_settled(accepted.survey, rail))
     all_have_types = accepted.types.is_empty()
       or accepted.rails.all(rail => covers_every_reach(accepted.survey.assess(rail)))
-    result == if all_go_in and all_have_types { 0 } else { 1 }
+    result == if all_are_settled and all_have_types { 0 } else { 1 }
   }
 
   // The run can't end early: each step leads to the next, unless it fails or is asked for --help.
@@ -85,18 +85,13 @@ fn main() -> u8 {
     return exit_bad_input
   }
 
-  prove every rail in sheet.rails { rail.types.is_empty() == sheet.types.is_empty() }
   assessments = sheet.rails.map(rail => sheet.survey.assess(rail))
   io.with_stdout(print => print(report.render(sheet, assessments))) catch e {
     complain("the report is incomplete: {e}")
     return exit_output_lost
   }
 
-  if assessments.all(
-    assessment => assessment.is_clear_with_all_reaches() and not has_misfit(assessment)
-  ) {
-    exit_ready
-  } else {
-    exit_needs_attention
-  }
+  all_can_go_in =
+    assessments.all(each => each.is_clear_with_all_reaches() and not has_misfit(sheet, each))
+  if all_can_go_in { exit_ready } else { exit_needs_attention }
 }

@@ -2,6 +2,7 @@
 part proofs/mirrored_types, proofs/pins
 
 import ./catalog { BracketType, choose, has_type_for }
+import ./sheet { Sheet }
 import ./survey {
   Assessment, Bracket, Rail, Survey, directions_make_no_difference, is_mirrored_rail,
   is_mirrored_shaft,
@@ -32,14 +33,13 @@ pub spec fn covers_every_reach(assessment: Assessment) -> Bool {
   }
 }
 
-// Whether some bracket says NO FIT, which none does on a sheet with no types.
-pub fn has_misfit(assessment: Assessment) -> Bool {
-  claim result == (assessment.rail.types.size > 0 and not covers_every_reach(assessment))
+// Whether some bracket says NO FIT.
+pub fn has_misfit(sheet: Sheet, assessment: Assessment) -> Bool {
+  claim result == (sheet.types.size > 0 and not covers_every_reach(assessment))
 
-  not assessment.rail.types.is_empty()
-    and assessment.brackets.any(
-      each => each.verdict is :reach(_, _) and type_for(assessment.rail, each) is none
-    )
+  sheet.has_types() and assessment.brackets.any(bracket => {
+    bracket.verdict is :reach(_, _) and type_for(assessment.rail, bracket) is none
+  })
 }
 
 // How many brackets got the type with that name, or no type if it's none.

@@ -48,23 +48,23 @@ fn clash_text(clash: Clash) -> Text {
   "{clash.depth} inside the {clash.wall} wall (plumb line {clash.plumb}), {basis_text(clash.basis)}"
 }
 
-// A sheet with no types has no column for them.
 fn table_row(
-  rail: Rail,
+  sheet: Sheet,
   take height: Text,
   take reach: Text,
   kind: Str,
   take notes: Text,
 ) -> List<Text> {
-  if rail.types.is_empty() { [height, reach, notes] } else { [height, reach, kind, notes] }
+  if sheet.has_types() { [height, reach, kind, notes] } else { [height, reach, notes] }
 }
 
-fn bracket_row(rail: Rail, bracket: Bracket, limits: Limits) -> List<Text> {
+fn bracket_row(sheet: Sheet, rail: Rail, bracket: Bracket) -> List<Text> {
+  limits = sheet.survey.limits
   height = "{bracket.height}"
   match bracket.verdict {
     :reach(reach, basis) => {
       kind = if type_for(rail, bracket) is some(chosen) { chosen.name[..] } else { "NO FIT" }
-      table_row(rail, height, "{reach}", kind, basis_text(basis))
+      table_row(sheet, height, "{reach}", kind, basis_text(basis))
     }
     :clash(clash, contradiction) => {
       var notes = clash_text(clash)
@@ -72,16 +72,16 @@ fn bracket_row(rail: Rail, bracket: Bracket, limits: Limits) -> List<Text> {
         notes.add("; {request_text(:contradicted(found), limits)}")
       }
 
-      table_row(rail, height, "CLASH", "", notes)
+      table_row(sheet, height, "CLASH", "", notes)
     }
-    :measure(request) => table_row(rail, height, "MEASURE", "", request_text(request, limits))
+    :measure(request) => table_row(sheet, height, "MEASURE", "", request_text(request, limits))
   }
 }
 
-fn rail_section(assessment: Assessment, limits: Limits) -> Text {
+fn rail_section(sheet: Sheet, assessment: Assessment) -> Text {
   rail = assessment.rail
-  var rows: List<List<Text>> = [table_row(rail, "Height", "Reach", "Type", "Notes")]
-  for bracket in assessment.brackets { rows.push(bracket_row(rail, bracket, limits)) }
+  var rows: List<List<Text>> = [table_row(sheet, "Height", "Reach", "Type", "Notes")]
+  for bracket in assessment.brackets { rows.push(bracket_row(sheet, rail, bracket)) }
 
   pinned = if rail.is_pinned { ", pinned" } else { "" }
   var section = "Rail {rail.name} at x {rail.position.x}, y {rail.position.y}, "
@@ -148,9 +148,9 @@ pub fn render(sheet: Sheet, assessments: [Assessment]) -> Text {
   limits = survey.limits
   var report = "Lengths are in mm. "
     + "Limits for an estimate: landing spacing {limits.spacing}, wall shift {limits.shift}.\n\n"
-  for assessment in assessments { report.add("{rail_section(assessment, limits)}\n") }
+  for assessment in assessments { report.add("{rail_section(sheet, assessment)}\n") }
   report.add(unmeasured_walls(survey) + summary(assessments))
-  if sheet.types.is_empty() { return report }
+  if not sheet.has_types() { return report }
 
   report.add(order_text(order_for(sheet.types, assessments)))
   for axis in Axis.all {

@@ -12,6 +12,9 @@ import ./syntax { Numbered, Refusal, WallReading }
 
 pub data Sheet { survey: Survey, rails: List<Rail>, types: List<BracketType> }
 
+// A sheet with no types gets no Type column, order or advice, and no bracket says NO FIT.
+pub fn Sheet.has_types(self) -> Bool { not @types.is_empty() }
+
 // Whether the reading, filed under the profile, says just what the sheet's line does.
 spec fn is_copy(
   profile: Profile,
