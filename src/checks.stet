@@ -4,7 +4,7 @@ import ./profile { Plumb }
 import ./shaft { Axes, Axis, Length, Point, Wall, is_signed_correctly, wall_ahead }
 import ./syntax { LimitKind, Numbered, Problem, WallReading }
 
-pub fn declared_positive(draft: Draft, axis: Axis) -> Wall? {
+fn declared_positive(draft: Draft, axis: Axis) -> Wall? {
   claim match result {
     some(wall) => wall.axis == axis and draft.positives.any(each => each.value == wall)
     none => draft.positives.all(each => each.value.axis != axis)
@@ -97,7 +97,7 @@ fn sign_problems(draft: Draft) -> List<Problem> {
   })
 }
 
-pub spec fn omits_nothing(draft: Draft) -> Bool {
+spec fn omits_nothing(draft: Draft) -> Bool {
   draft.positives.any(each => each.value.axis == :x)
     and draft.positives.any(each => each.value.axis == :y)
     and draft.limits.any(each => each.value.kind == :spacing)
@@ -135,6 +135,10 @@ fn omissions(draft: Draft) -> List<Problem> {
   problems
 }
 
+fn already_given(subject: Str, line: Int, first: Int) -> Problem {
+  Problem { line, message: "{subject} is already given on line {first}" }
+}
+
 // Lists each item that has the same key as an earlier one.
 fn repeats<T, K: Key + Copy>(
   items: [Numbered<T>],
@@ -155,10 +159,7 @@ fn repeats<T, K: Key + Copy>(
 
     subject = key(item.value)
     if first_lines.get(subject) is some(first) {
-      problems.push(Problem {
-        line: item.line,
-        message: "{describe(item.value)} is already given on line {first}",
-      })
+      problems.push(already_given(describe(item.value), item.line, first))
     } else {
       first_lines[subject] = item.line
     }
@@ -190,7 +191,7 @@ spec fn repeats_rail(rail: RailPlan, earlier: RailPlan) -> Bool {
     }
 }
 
-pub spec fn repeats_no_rail(rails: [Numbered<RailPlan>]) -> Bool {
+spec fn repeats_no_rail(rails: [Numbered<RailPlan>]) -> Bool {
   every j in 0..rails.size {
     every i in 0..j { not repeats_rail(rails[j].value, rails[i].value) }
   }
@@ -232,7 +233,12 @@ fn repeated_rails(rails: [Numbered<RailPlan>]) -> List<Problem> {
   problems
 }
 
-pub spec fn repeats_nothing(draft: Draft) -> Bool {
+fn repeated_pins(rail: RailPlan) -> List<Problem> {
+  first = rail.pin_lines.first() else return []
+  rail.pin_lines[1..].map(line => already_given("this rail's 'pinned'", line, first))
+}
+
+spec fn repeats_nothing(draft: Draft) -> Bool {
   draft.positives.all_distinct(each => each.value.axis)
     and draft.limits.all_distinct(each => each.value.kind)
     and draft.plumbs.all_distinct(each => each.value.name)
@@ -244,7 +250,7 @@ pub spec fn repeats_nothing(draft: Draft) -> Bool {
     and repeats_no_reading(draft.landings)
     and draft.rails.all(rail => rail.value.bracket_heights.all_distinct(each => each.value))
     and draft.rails.all(rail => rail.value.type_names.all_distinct(each => each.value))
-    and draft.rails.all(rail => rail.value.pins.size <= 1)
+    and draft.rails.all(rail => rail.value.pin_lines.size <= 1)
 }
 
 fn repetitions(draft: Draft) -> List<Problem> {
@@ -275,7 +281,7 @@ fn repetitions(draft: Draft) -> List<Problem> {
     + draft.rails.flat_map(rail => {
       repeats(rail.value.type_names, name => name, name => "this rail's use of {name}")
     })
-    + draft.rails.flat_map(rail => repeats(rail.value.pins, _ => 0, _ => "this rail's 'pinned'"))
+    + draft.rails.flat_map(rail => repeated_pins(rail.value))
 }
 
 fn unknown_plumb(draft: Draft, name: Str, line: Int) -> Problem? {
@@ -287,7 +293,7 @@ spec fn has_plumb(draft: Draft, name: Str) -> Bool {
   any plumb in draft.plumbs { plumb.value.name == name }
 }
 
-pub spec fn declares_every_plumb(draft: Draft) -> Bool {
+spec fn declares_every_plumb(draft: Draft) -> Bool {
   (every rail in draft.rails { has_plumb(draft, rail.value.heading.plumb) })
     and every landing in draft.landings {
       every reading in landing.value.readings { has_plumb(draft, reading.value.plumb) }
@@ -305,7 +311,7 @@ fn unknown_plumbs(draft: Draft) -> List<Problem> {
     + draft.rails.filter_map(each => unknown_plumb(draft, each.value.heading.plumb, each.line))
 }
 
-pub spec fn declares_every_type(draft: Draft) -> Bool {
+spec fn declares_every_type(draft: Draft) -> Bool {
   every rail in draft.rails {
     every name in rail.value.type_names {
       any declared in draft.types { declared.value.name == name.value }

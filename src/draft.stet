@@ -11,7 +11,8 @@ pub data RailPlan {
   heading: RailHeading,
   bracket_heights: List<Numbered<Length>> = [],
   type_names: List<Numbered<Text>> = [],
-  pins: List<Numbered<()>> = [],
+  // Every line that says `pinned` is kept, so that a repeat can be refused at its own.
+  pin_lines: List<Int> = [],
 }
 
 // A sheet as it was written, which may still contradict itself.
@@ -115,7 +116,7 @@ spec fn written_pins(statements: [Numbered<Statement>]) -> [(RailHeading, Int)] 
 }
 
 spec fn pins_under(rail: RailPlan) -> [(RailHeading, Int)] {
-  rail.pins.map(pin => (rail.heading, pin.line))
+  rail.pin_lines.map(line => (rail.heading, line))
 }
 
 spec fn filed_pins(rails: [Numbered<RailPlan>]) -> [(RailHeading, Int)] {
@@ -225,7 +226,7 @@ pub fn gather(statements: [Numbered<Statement>]) -> Draft {
         problems.push(Problem { line, message: "'use' has to be listed under its rail" })
       }
       :pinned => if section == :rail and edit draft.rails.last() is some(rail) {
-        rail.value.pins.push(Numbered { line, value: () })
+        rail.value.pin_lines.push(line)
       } else {
         problems.push(Problem { line, message: "'pinned' has to be listed under its rail" })
       }

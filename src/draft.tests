@@ -68,7 +68,7 @@ test "`pinned` goes before, among or after its rail's other lines, and ends noth
   at = each(0..=4)
   lines.insert(at, "pinned")
   draft = draft_of([rail_line, rail_line, lines.join("\n"), rail_line])
-  expect draft.rails.map(rail => rail.value.pins.map(pin => pin.line)) == [[], [3 + at], []]
+  expect draft.rails.map(rail => rail.value.pin_lines) == [[], [3 + at], []]
   expect draft.rails[1].value.bracket_heights.size == 2
   expect draft.rails[1].value.type_names.size == 1
 }

@@ -187,7 +187,7 @@ spec fn is_as_written(draft: Draft, plan: RailPlan, rail: Rail) -> Bool {
     and rail.plumb.name == plan.heading.plumb
     and draft.plumbs.any(plumb => plumb.value == rail.plumb)
     and rail.types == allowed_types(draft, plan)
-    and rail.is_pinned == (plan.pins.size > 0)
+    and rail.is_pinned == (plan.pin_lines.size > 0)
     and is_permutation(rail.bracket_heights, plan.bracket_heights.map(height => height.value))
     and every i in 1..rail.bracket_heights.size {
       rail.bracket_heights[i - 1] <= rail.bracket_heights[i]
@@ -216,7 +216,7 @@ fn rail_of(draft: Draft, plan: RailPlan) -> Rail {
     plumb: declared_plumb(draft, heading.plumb) else panic("an unknown plumb line is refused"),
     bracket_heights: plan.bracket_heights.map(height => height.value).sorted(),
     types: allowed_types(draft, plan),
-    is_pinned: not plan.pins.is_empty(),
+    is_pinned: not plan.pin_lines.is_empty(),
   }
 }
 

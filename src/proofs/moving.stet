@@ -157,8 +157,6 @@ pub proof fn the_advised_moves_mend_every_rail(
 
   // Each axis is judged alone, so the move on one makes no difference to the other.
   a_move_is_judged_where_it_ends(survey, rail, placed, across, travel(rail, distance_across))
-
-  // The prover finds this second half by itself.
   a_move_is_judged_where_it_ends(survey, rail, placed, along, travel(rail, distance_along))
   fitting_is_what_the_tables_show(survey, placed, across, along)
 }
