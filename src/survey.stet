@@ -5,15 +5,12 @@ import ./catalog { BracketType }
 import ./contradiction {
   Contradiction, exact_difference, is_borne_out, is_worst, worst_contradiction,
 }
-import ./gap {
-  clear_between, denominator, exact_gap, rounded_gap_at, gap_at_landing, is_rounded, nearest_gap,
-  nearest_tenth,
-}
+import ./gap { clear_between, denominator, exact_gap, gap_at_landing, is_rounded, rounded_gap_at }
 import ./profile {
   Basis, Doubt, Limits, Plumb, Profile, Reading, Span, are_neighbors, is_justified, is_known,
   is_sound, neighbors_are_the_basis,
 }
-import ./shaft { Axes, Axis, Gap, Length, Mm, Point, Wall }
+import ./shaft { Axes, Axis, Length, Mm, Point, Wall }
 
 // The profiles are in the order that their plumb lines were declared.
 pub data Survey { axes: Axes, limits: Limits, profiles: List<Profile> }

@@ -90,7 +90,6 @@ pub proof fn a_clear_rail_reaches_its_settled_gaps(survey: Survey, rail: Rail, i
   height = rail.bracket_heights[index]
   own_wall = survey.profile_of(rail.wall, rail.plumb)
   if verdict is :reach(reach, basis) {
-    prove own_wall.look_up(height, survey.limits) == :known(basis)
     gap = exact_gap(survey.axes, own_wall, rail.position, basis, height)
     prove is_rounded(:clear_by(reach), gap, denominator(basis))
     prove reach.units == nearest_tenth(gap, denominator(basis))
