@@ -105,7 +105,8 @@ pub type Finder {
 
 pub fn Finder.new(survey: Survey, own_wall: Profile) -> Finder { Finder { survey, own_wall } }
 
-pub fn Finder.finding_at(edit self, height: Length) -> Finding {
+// Inlining lets the compiler leave out copies of the readings that a caller only looks at.
+pub inline fn Finder.finding_at(edit self, height: Length) -> Finding {
   claim @survey == old @survey and @own_wall == old @own_wall
   claim is_true_finding(result, @survey, @own_wall, height)
 
