@@ -2,7 +2,7 @@
 
 ## Rules that must always hold
 1. A reading whose sign puts a wall on the wrong side is refused with its line number. It's never flipped, and its sheet gives no dimensions.
-2. A bracket gets no dimension from a guess. Its wall was measured at its height, or else just below and just above it within both limits, and no reading of that wall between those two landings is further from their straight line than my shift limit. Otherwise I'm asked for another measurement, wherever the rail stands.
+2. A bracket gets no dimension from a guess. Its wall was measured at its height, or else just below and just above it within both limits, and no reading of that wall between those two landings is further from their straight line than my shift limit. Otherwise I'm asked for another measurement.
 3. A printed reach is the distance from the rail to that reading or that straight line, to the nearest 0.1 mm. No other reading changes it.
 4. A rail that's inside any measured wall, by however little, is reported as a clash, and a bracket there gets no dimension. A contradicted estimate never hides that.
 5. Every bracket on my sheet is in the report, and the run succeeds only if each has a dimension, none says NO FIT and nothing clashes.
